@@ -1,0 +1,18 @@
+// The kinds of value that the records are made of.
+
+// What staff call a model, a unit, a port or any other record, such as "olt-1". Only lower case is
+// allowed, so that a label has one spelling.
+pub type Label = Text
+  where is_label(it),
+    "must be 1 to 64 of a-z, 0-9, '.', '_' and '-', and begin with a letter or a digit"
+
+fn is_label(text: Str) -> Bool {
+  1 <= text.size <= 64
+    and text.bytes[0] is 'a'..='z' | '0'..='9'
+    and text.bytes.all(byte => byte is 'a'..='z' | '0'..='9' | '.' | '_' | '-')
+}
+
+pub type Remark = Text where it.char_count() <= 1000, "must have at most 1,000 characters"
+
+expect ["olt-1", "7", "a.b_c", "x".repeat(64)].all(text => is_label(text))
+expect not ["", "OLT", "..", "-a", "a b", "a/b", "क", "x".repeat(65)].any(text => is_label(text))
