@@ -1,21 +1,81 @@
-// Logging in and out.
-import server/http { Anyone, NoLimit, Request, Response, SignedIn }
-import server/members
+// Logging in, and the accounts that an admin keeps for the staff.
+import error
+import json { Json }
+import server/account { Password }
+import server/http { Anyone, Created, NoLimit, Reply, Request, Response, SignedIn }
+import server/members { Member }
 import server/verbs { Verbs }
+import ./access { Admin, Job }
+import ./paging { Listing, Wanted }
 import ./state { database }
 
 pub fn add_routes(edit router: http.Router<Text>) {
-  router.write("POST /logout", log_out)
+  router.write("POST /logout", end_session)
+  router.read("GET /staff", list)
+  router.write("DELETE /staff/:id", remove)
 
   // These hash a password, so they get a longer time limit.
-  router.with(members.slow, group => { group.write("POST /login", log_in) })
+  router.with(members.slow, group => {
+    group.write("POST /login", begin_session)
+    group.write("POST /password", change_password)
+    group.write("POST /staff", add)
+  })
+}
+
+data Person is Json { id: Text, name: Text, job: Job }
+
+fn person(member: Member) -> Person {
+  Person { id: member.id, name: member.name, job: access.job_with_rank(member.role) }
 }
 
 // server/members limits the rate of logins itself.
-fn log_in(_: Anyone<NoLimit>, request: Request) -> Response {
-  members.log_in_by_name(request, database)
+fn begin_session(_: Anyone<NoLimit>, request: Request) -> Response {
+  members.log_in(request, members.login_in(request, "name"), database, (_, member) => {
+    http.json_of(200, person(member))
+  })
 }
 
-fn log_out(caller: SignedIn<Text>, request: Request) -> Response {
+fn end_session(caller: SignedIn<Text>, request: Request) -> Response {
   members.log_out(request, caller, database)
+}
+
+data PasswordChange is Json { old_password: Password, new_password: Password }
+
+fn change_password(caller: SignedIn<Text>, request: Request, change: PasswordChange) -> Response {
+  members.new_password(
+    request,
+    caller,
+    change.old_password,
+    change.new_password,
+    database,
+    (_, member) => { http.json_of(200, person(member)) },
+  )
+}
+
+fn list(_: Admin, wanted: Wanted) -> Listing<Person> {
+  page = database.members().list(wanted.from, wanted.limit)
+  Listing { items: page.items.map(member => person(member)), next: page.next }
+}
+
+data NewPerson is Json { name: Text, password: Text, job: Job }
+
+fn add(admin: Admin, request: Request, new: NewPerson) -> Response {
+  // An admin can't remove another admin, so a stolen session could otherwise make one for good.
+  if new.job is :admin {
+    fail error.forbidden("only the operator can add an admin", code: "outranked")
+  }
+
+  password = members.hash_password(new.password, database)
+  database.write(request, admin, (_, tx) => {
+    member = members.add_account(edit tx, new.name, password, database)
+    members.set_role(edit tx, member.id, new.job.rank, members.as_staff(admin), database)
+    Created(Person { id: member.id, name: member.name, job: new.job }).respond()
+  })
+}
+
+fn remove(admin: Admin, request: Request, id: Str) -> Response {
+  database.write(request, admin, (_, tx) => {
+    members.remove_account(edit tx, id, members.as_staff(admin), database)
+    http.empty(204)
+  })
 }

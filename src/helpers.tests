@@ -1,4 +1,5 @@
 // What the scenes share.
+import json
 import server/scenarios { Reply, TestClient, anonymous, as_user }
 import ./main
 
@@ -13,3 +14,9 @@ pub fn log_in(name: Str) -> TestClient {
 
 // A failed reply's status and code, as in "409 id_taken".
 pub fn refusal(reply: Reply) -> Text { "{reply.status()} {reply.text_at("error")}" }
+
+// Has the admin add someone, and returns their id.
+pub fn hire(admin: TestClient, name: Str, job: Str) -> Text {
+  body = json.object().put("name", name).put("password", "{name} password").put("job", job).finish()
+  admin.post("/staff", body).text_at("id")
+}
