@@ -18,5 +18,6 @@ pub fn job_with_rank(rank: Int) -> Job {
 }
 
 // The callers that handlers take.
+pub type Technician = verbs.HasRole<Text, technician_rank>
 pub type Engineer = verbs.HasRole<Text, engineer_rank>
 pub type Admin = http.Staff<Text>

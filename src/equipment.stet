@@ -1,6 +1,6 @@
-// A model of equipment: what it does with light, and the ports that it has.
+// A model of equipment: what it does with light, its ports, and the paths inside it.
 import json { Json }
-import ./fields { Label, Remark }
+import ./fields { Label, Loss, Remark }
 
 // A source sends light out of every port, a passive model passes it on, and a terminal is where it
 // reaches a household.
@@ -8,6 +8,40 @@ pub type Role = source | passive | terminal
 
 pub type Connectors = List<Label> where 1 <= it.size <= 16, "must list 1 to 16 connector kinds"
 pub data Port { accepts: Connectors }
-
 pub type Ports = Map<Label, Port> where 1 <= it.size <= 2048, "must have 1 to 2,048 ports"
-pub data Model is Json { description: Remark = "", role: Role, ports: Ports }
+
+// Light that enters at `from` leaves at `to`. A splitter has one path for each of its outputs. An
+// adapter or a splice is `two_way`, since it doesn't matter which side faces the source.
+pub data InnerPath { from: Label, to: Label, loss_cdb: Loss, two_way: Bool = false }
+
+pub data Model is Json {
+  description: Remark = "",
+  role: Role,
+  ports: Ports,
+  paths: List<InnerPath> = [],
+}
+
+// A reason why a model can't be saved.
+pub type Flaw = terminal_ports | paths_not_passive | unknown_port(Label) | port_reused(Label)
+
+// A port that light leaves by may be named only once in all of the paths. That gives every
+// household a single way back.
+pub fn Model.flaw(self) -> Flaw? {
+  if @role is :terminal and @ports.size != 1 { return :terminal_ports }
+  if @role is not :passive and not @paths.is_empty() { return :paths_not_passive }
+
+  var mentions = Map<Text, Int>()
+  for path in @paths {
+    if not @ports.has(path.from) { return :unknown_port(path.from) }
+    if not @ports.has(path.to) { return :unknown_port(path.to) }
+    mentions.increment(path.from)
+    mentions.increment(path.to)
+  }
+
+  for path in @paths {
+    if mentions.get(path.to) != 1 { return :port_reused(path.to) }
+    if path.two_way and mentions.get(path.from) != 1 { return :port_reused(path.from) }
+  }
+
+  none
+}

@@ -10,6 +10,7 @@ import server/saved_state
 import ./access
 import ./accounts
 import ./models
+import ./refusals
 import ./state { database }
 
 fn add_routes(edit router: http.Router<Text>) {
@@ -42,7 +43,7 @@ fn main() {
         port,
         http_config,
         sign_in,
-        http.coded_errors,
+        refusals.respond,
         add_routes,
         store: database.upkeep(),
       )

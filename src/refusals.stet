@@ -1,0 +1,35 @@
+// Each way in which a request can be refused, in words that name the records at fault.
+import error { Error }
+import json
+import server/http { Request, Response }
+import ./equipment { Flaw }
+
+// Turns a failure into a reply, such as {"error":"id_taken","message":"The id olt-1 is taken."}.
+pub fn respond(request: Request, failure: Error) -> Response {
+  (sentence, values) = failure.sentence() else return http.coded_errors(request, failure)
+  var message = copy sentence
+  for (name, value) in values { message = message.replace("\{{name}}", value) }
+  http.json(
+    failure.status,
+    json.object().put("error", failure.code).put("message", message).finish(),
+  )
+}
+
+pub fn id_taken(id: Str) -> Error {
+  error.with_sentence(error.conflict(code: "id_taken"), `The id {id} is taken.`, [("id", id)])
+}
+
+pub fn flawed_model(flaw: Flaw) -> Error {
+  refusal = error.bad_request(code: "flawed_model")
+  match flaw {
+    :terminal_ports => error.with_sentence(refusal, `A terminal has exactly one port.`)
+    :paths_not_passive => error.with_sentence(refusal, `Only a passive model has inner paths.`)
+    :unknown_port(port) =>
+      error.with_sentence(refusal, `A path names {port}, which isn't a port.`, [("port", port)])
+    :port_reused(port) => error.with_sentence(
+      refusal,
+      `Light leaves by port {port}, so the paths may name it only once.`,
+      [("port", port)],
+    )
+  }
+}
