@@ -9,12 +9,25 @@ import ./equipment { Model, Role }
 import ./fields { Label }
 import ./paging { Listing, Wanted }
 import ./refusals
-import ./state { database }
+import ./state { database, State }
+
+pub fn define(edit state: State, id: Label, take model: Model) {
+  if model.flaw() is some(flaw) { fail refusals.flawed_model(flaw) }
+  if state.models.has(id) { fail refusals.id_taken(id) }
+  state.models.insert(id, Frozen.of(model))
+}
+
+pub fn remove(edit state: State, id: Label) {
+  if not state.models.has(id) { fail error.not_found() }
+  if state.units.count_by(it => it.model, id) > 0 { fail refusals.model_in_use() }
+  state.models.remove(id)
+}
 
 // allow(mass-assignment): an engineer defines every field of a model.
 pub fn add_routes(edit router: http.Router<Text>) {
   router.read("GET /models", list)
   router.read("GET /models/:id", show)
+  router.write("DELETE /models/:id", delete)
 
   // The largest model, with the longest labels, takes under 3 MB.
   router.with(http.Options { max_body: 4_000_000 }, group => {
@@ -43,10 +56,15 @@ fn show(_: Technician, id: Label) -> ModelRecord {
 }
 
 fn create(engineer: Engineer, request: Request, new: ModelRecord) -> Response {
-  if new.model.value.flaw() is some(flaw) { fail refusals.flawed_model(flaw) }
   database.write(request, engineer.caller, (state, _) => {
-    if state.models.has(new.id) { fail refusals.id_taken(new.id) }
-    state.models.insert(new.id, Frozen.of(new.model.value))
+    define(edit state, new.id, new.model.value)
     Created(new).respond()
+  })
+}
+
+fn delete(engineer: Engineer, request: Request, id: Label) -> Response {
+  database.write(request, engineer.caller, (state, _) => {
+    remove(edit state, id)
+    http.empty(204)
   })
 }

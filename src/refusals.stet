@@ -33,3 +33,11 @@ pub fn flawed_model(flaw: Flaw) -> Error {
     )
   }
 }
+
+pub fn unknown_model(id: Str) -> Error {
+  error.with_sentence(error.new(422, code: "unknown_model"), `There's no model {id}.`, [("id", id)])
+}
+
+pub fn model_in_use() -> Error {
+  error.conflict("Units of this model are installed.", code: "model_in_use")
+}

@@ -1,0 +1,71 @@
+// Installed units, and their routes.
+import error
+import json { Json }
+import server/http { Created, Reply, Request, Response }
+import server/verbs { Verbs }
+import ./access { Technician }
+import ./fields { Label, Remark }
+import ./paging { Listing, Wanted }
+import ./refusals
+import ./state { database, State, Unit }
+
+pub fn install(edit state: State, id: Label, take unit: Unit) {
+  if state.units.has(id) { fail refusals.id_taken(id) }
+  if not state.models.has(unit.model) { fail refusals.unknown_model(unit.model) }
+  state.units.insert(id, unit)
+}
+
+pub fn remove(edit state: State, id: Label) {
+  if not state.units.has(id) { fail error.not_found() }
+  state.units.remove(id)
+}
+
+pub fn add_routes(edit router: http.Router<Text>) {
+  router.read("GET /units", list)
+  router.read("GET /units/:id", show)
+  router.write("POST /units", create)
+  router.write("PATCH /units/:id", move)
+  router.write("DELETE /units/:id", delete)
+}
+
+data UnitRecord is Json { id: Label, model: Label, location: Remark = "" }
+
+fn record(id: Label, unit: Unit) -> UnitRecord {
+  UnitRecord { id, model: unit.model, location: unit.location }
+}
+
+fn list(_: Technician, request: Request, wanted: Wanted) -> Listing<UnitRecord> {
+  database.read(request, state => {
+    paging.listing(
+      state.units.all().page(wanted.from, wanted.limit, (id, unit) => record(id, unit))
+    )
+  })
+}
+
+fn show(_: Technician, id: Label) -> UnitRecord {
+  record(id, error.found(database.state().units.get(id)))
+}
+
+fn create(technician: Technician, request: Request, new: UnitRecord) -> Response {
+  database.write(request, technician.caller, (state, _) => {
+    install(edit state, new.id, Unit { model: new.model, location: new.location })
+    Created(new).respond()
+  })
+}
+
+data Move is Json { location: Remark }
+
+fn move(technician: Technician, request: Request, id: Label, to: Move) -> Response {
+  database.write(request, technician.caller, (state, _) => {
+    unit = Unit { ..error.found(state.units.get(id)), location: to.location }
+    state.units.put(id, unit)
+    http.json_of(200, record(id, unit))
+  })
+}
+
+fn delete(technician: Technician, request: Request, id: Label) -> Response {
+  database.write(request, technician.caller, (state, _) => {
+    remove(edit state, id)
+    http.empty(204)
+  })
+}
