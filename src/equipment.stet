@@ -45,3 +45,7 @@ pub fn Model.flaw(self) -> Flaw? {
 
   none
 }
+
+pub fn Model.accepts(self, port: Str, connector: Label) -> Bool {
+  @ports.get(port) is some(found) and found.accepts.has(connector)
+}

@@ -39,3 +39,41 @@ pub fn add_models(engineer: TestClient) {
 pub fn install_unit(client: TestClient, id: Str, model: Str) -> Reply {
   client.post("/units", json.object().put("id", id).put("model", model).finish())
 }
+
+// An end is written as "unit port connector".
+fn end_json(end: Str) -> json.Writer {
+  [unit, port, connector] = end.words().list() else panic("an end has three words")
+  json.object().put("unit", unit).put("port", port).put("connector", connector)
+}
+
+pub fn add_strand(client: TestClient, id: Str, a: Str, b: Str, loss: Int = 10) -> Reply {
+  strand = json.object().put("id", id).object("a", end_json(a)).object("b", end_json(b))
+  client.post("/strands", strand.put("loss_cdb", loss).finish())
+}
+
+pub fn put_strand(client: TestClient, id: Str, a: Str, b: Str, loss: Int = 10) -> Reply {
+  strand = json.object().object("a", end_json(a)).object("b", end_json(b))
+  client.put("/strands/{id}", strand.put("loss_cdb", loss).finish())
+}
+
+// Builds this network, and returns the admin. ont-3 isn't connected.
+//
+//     olt-1 --feeder-- split-1 --drop-1-- ont-1
+//                              --span-- wall-2 --drop-2-- ont-2
+pub fn village() -> TestClient {
+  admin = log_in("admin")
+  add_models(admin)
+  units = [("olt-1", "olt"), ("split-1", "splitter"), ("wall-2", "adapter")]
+  for (id, model) in units { expect install_unit(admin, id, model).status() == 201 }
+  for n in 1..=3 { expect install_unit(admin, "ont-{n}", "ont").status() == 201 }
+  for (id, a, b, loss) in [
+    ("feeder", "olt-1 pon1 sc-upc", "split-1 in splice", 215),
+    ("drop-1", "ont-1 pon sc-apc", "split-1 out1 sc-apc", 43),
+    ("span", "split-1 out2 sc-apc", "wall-2 back sc-apc", 102),
+    ("drop-2", "wall-2 front sc-apc", "ont-2 pon sc-apc", 7),
+  ] {
+    expect add_strand(admin, id, a, b, loss).status() == 201
+  }
+
+  admin
+}

@@ -12,12 +12,14 @@ import ./accounts
 import ./models
 import ./refusals
 import ./state { database }
+import ./strands
 import ./units
 
 fn add_routes(edit router: http.Router<Text>) {
   accounts.add_routes(edit router)
   models.add_routes(edit router)
   units.add_routes(edit router)
+  strands.add_routes(edit router)
   router.health("/healthz", () => true)
 }
 

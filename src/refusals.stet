@@ -3,6 +3,7 @@ import error { Error }
 import json
 import server/http { Request, Response }
 import ./equipment { Flaw }
+import ./state { End }
 
 // Turns a failure into a reply, such as {"error":"id_taken","message":"The id olt-1 is taken."}.
 pub fn respond(request: Request, failure: Error) -> Response {
@@ -40,4 +41,39 @@ pub fn unknown_model(id: Str) -> Error {
 
 pub fn model_in_use() -> Error {
   error.conflict("Units of this model are installed.", code: "model_in_use")
+}
+
+pub fn unknown_unit(id: Str) -> Error {
+  error.with_sentence(error.new(422, code: "unknown_unit"), `There's no unit {id}.`, [("id", id)])
+}
+
+pub fn unit_has_strands() -> Error {
+  error.conflict("Strands are connected to this unit.", code: "unit_in_use")
+}
+
+pub fn unknown_port(unit: Str, port: Str) -> Error {
+  error.with_sentence(error.new(422, code: "unknown_port"), `Unit {unit} has no port {port}.`, [
+    ("unit", unit),
+    ("port", port),
+  ])
+}
+
+pub fn wrong_connector(end: End) -> Error {
+  error.with_sentence(
+    error.new(422, code: "wrong_connector"),
+    `Port {port} of unit {unit} doesn't accept {connector}.`,
+    [("unit", end.unit), ("port", end.port), ("connector", end.connector)],
+  )
+}
+
+pub fn port_taken(end: End, strand: Str) -> Error {
+  error.with_sentence(
+    error.conflict(code: "port_taken"),
+    `Port {port} of unit {unit} already holds strand {strand}.`,
+    [("unit", end.unit), ("port", end.port), ("strand", strand)],
+  )
+}
+
+pub fn same_port() -> Error {
+  error.new(422, "A strand's ends can't be in the same port.", code: "same_port")
 }

@@ -13,7 +13,14 @@ fn sample() -> State {
   state.models.insert("olt", one_port(:source, "pon", "sc"))
   state.models.insert("ont", one_port(:terminal, "pon", "sc"))
   state.units.insert("olt-1", Unit { model: "olt", location: "" })
+  state.units.insert("ont-1", Unit { model: "ont", location: "" })
+  state.strands.insert("drop", drop("pon", "sc"))
   state
+}
+
+fn drop(port: Label, connector: Label) -> Strand {
+  a = End { unit: "olt-1", port: "pon", connector: "sc" }
+  Strand { a, b: End { unit: "ont-1", port, connector }, loss_cdb: 0, note: "" }
 }
 
 // Returns the name of the rule that this edit of the sample breaks, or "".
@@ -37,4 +44,17 @@ test "a unit's model is in the catalog" {
   rule = "a unit's model is in the catalog"
   expect broken_by(state => state.units.put("x", Unit { model: "prism", location: "" })) == rule
   expect broken_by(state => state.models.remove("olt")) == rule
+}
+
+test "a strand is in a port that accepts it" {
+  rule = "a strand is in a port that accepts it"
+  expect broken_by(state => state.strands.put("drop", drop("lan", "sc"))) == rule
+  expect broken_by(state => state.strands.put("drop", drop("pon", "lc"))) == rule
+  expect broken_by(state => state.units.remove("ont-1")) == rule
+  expect broken_by(state => state.models.put("olt", one_port(:source, "uplink", "sc"))) == rule
+  expect broken_by(state => state.models.put("olt", one_port(:source, "pon", "lc"))) == rule
+}
+
+test "the store sees a second strand in a port" {
+  expect sample().strands.has_conflict("second", drop("lan", "sc"))
 }

@@ -1,5 +1,6 @@
 // Installed units, and their routes.
 import error
+import format { Flat }
 import json { Json }
 import server/http { Created, Reply, Request, Response }
 import server/verbs { Verbs }
@@ -17,6 +18,7 @@ pub fn install(edit state: State, id: Label, take unit: Unit) {
 
 pub fn remove(edit state: State, id: Label) {
   if not state.units.has(id) { fail error.not_found() }
+  if state.strands.count_by(it => it.unit, id) > 0 { fail refusals.unit_has_strands() }
   state.units.remove(id)
 }
 
@@ -42,8 +44,16 @@ fn list(_: Technician, request: Request, wanted: Wanted) -> Listing<UnitRecord> 
   })
 }
 
-fn show(_: Technician, id: Label) -> UnitRecord {
-  record(id, error.found(database.state().units.get(id)))
+// `strands` says which strand is in each port that's in use.
+data UnitDetails is Json { unit: Flat<UnitRecord>, strands: Map<Text, Text> }
+
+fn show(_: Technician, request: Request, id: Label) -> UnitDetails {
+  database.read(request, state => {
+    unit = error.found(state.units.get(id))
+    var strands = Map<Text, Text>()
+    for (strand, end) in state.ends_at(id) { strands[end.port] = strand }
+    UnitDetails { unit: Flat(record(id, unit)), strands }
+  })
 }
 
 fn create(technician: Technician, request: Request, new: UnitRecord) -> Response {
