@@ -17,6 +17,20 @@ pub fn define(edit state: State, id: Label, take model: Model) {
   state.models.insert(id, Frozen.of(model))
 }
 
+// The new description applies to every unit of the model at once.
+pub fn revise(edit state: State, id: Label, take model: Model) {
+  current = error.found(state.models.get(id))
+  if model.flaw() is some(flaw) { fail refusals.flawed_model(flaw) }
+  for unit in state.units.all_with_key(it => it.model, id).keys() {
+    if model.role != current.role { fail refusals.role_in_use() }
+    for (strand, end) in state.ends_at(unit) {
+      if not model.accepts(end.port, end.connector) { fail refusals.port_in_use(end, strand) }
+    }
+  }
+
+  state.models.put(id, Frozen.of(model))
+}
+
 pub fn remove(edit state: State, id: Label) {
   if not state.models.has(id) { fail error.not_found() }
   if state.units.count_by(it => it.model, id) > 0 { fail refusals.model_in_use() }
@@ -32,6 +46,7 @@ pub fn add_routes(edit router: http.Router<Text>) {
   // The largest model, with the longest labels, takes under 3 MB.
   router.with(http.Options { max_body: 4_000_000 }, group => {
     group.write("POST /models", create)
+    group.write("PUT /models/:id", update)
   })
 }
 
@@ -59,6 +74,13 @@ fn create(engineer: Engineer, request: Request, new: ModelRecord) -> Response {
   database.write(request, engineer.caller, (state, _) => {
     define(edit state, new.id, new.model.value)
     Created(new).respond()
+  })
+}
+
+fn update(engineer: Engineer, request: Request, id: Label, model: Model) -> Response {
+  database.write(request, engineer.caller, (state, _) => {
+    revise(edit state, id, model)
+    http.json_of(200, ModelRecord { id, model: Flat(model) })
   })
 }
 

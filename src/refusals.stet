@@ -43,6 +43,18 @@ pub fn model_in_use() -> Error {
   error.conflict("Units of this model are installed.", code: "model_in_use")
 }
 
+pub fn role_in_use() -> Error {
+  error.conflict("A model's role can't change while it has units.", code: "model_in_use")
+}
+
+pub fn port_in_use(end: End, strand: Str) -> Error {
+  error.with_sentence(
+    error.conflict(code: "port_in_use"),
+    `Port {port} has to stay and accept {connector}, since it holds strand {strand} on unit {unit}.`,
+    [("unit", end.unit), ("port", end.port), ("connector", end.connector), ("strand", strand)],
+  )
+}
+
 pub fn unknown_unit(id: Str) -> Error {
   error.with_sentence(error.new(422, code: "unknown_unit"), `There's no unit {id}.`, [("id", id)])
 }
