@@ -12,6 +12,9 @@ fn is_label(text: Str) -> Bool {
     and text.bytes.all(byte => byte is 'a'..='z' | '0'..='9' | '.' | '_' | '-')
 }
 
+pub type Name = Text
+  where not it.is_blank() and it.char_count() <= 200, "must have 1 to 200 characters"
+
 pub type Remark = Text where it.char_count() <= 1000, "must have at most 1,000 characters"
 
 // One part's loss, in hundredths of a decibel. No usable light gets through 100 dB.

@@ -56,7 +56,11 @@ pub fn put_strand(client: TestClient, id: Str, a: Str, b: Str, loss: Int = 10) -
   client.put("/strands/{id}", strand.put("loss_cdb", loss).finish())
 }
 
-// Builds this network, and returns the admin. ont-3 isn't connected.
+pub fn add_household(client: TestClient, id: Str, unit: Str) -> Reply {
+  client.post("/households", json.object().put("id", id).put("name", id).put("unit", unit).finish())
+}
+
+// Builds this network, and returns the admin. Each ont-N serves home-N, and ont-3 isn't connected.
 //
 //     olt-1 --feeder-- split-1 --drop-1-- ont-1
 //                              --span-- wall-2 --drop-2-- ont-2
@@ -65,7 +69,11 @@ pub fn village() -> TestClient {
   add_models(admin)
   units = [("olt-1", "olt"), ("split-1", "splitter"), ("wall-2", "adapter")]
   for (id, model) in units { expect install_unit(admin, id, model).status() == 201 }
-  for n in 1..=3 { expect install_unit(admin, "ont-{n}", "ont").status() == 201 }
+  for n in 1..=3 {
+    expect install_unit(admin, "ont-{n}", "ont").status() == 201
+    expect add_household(admin, "home-{n}", "ont-{n}").status() == 201
+  }
+
   for (id, a, b, loss) in [
     ("feeder", "olt-1 pon1 sc-upc", "split-1 in splice", 215),
     ("drop-1", "ont-1 pon sc-apc", "split-1 out1 sc-apc", 43),

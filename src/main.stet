@@ -9,6 +9,7 @@ import server/members
 import server/saved_state
 import ./access
 import ./accounts
+import ./households
 import ./models
 import ./refusals
 import ./state { database }
@@ -20,6 +21,7 @@ fn add_routes(edit router: http.Router<Text>) {
   models.add_routes(edit router)
   units.add_routes(edit router)
   strands.add_routes(edit router)
+  households.add_routes(edit router)
   router.health("/healthz", () => true)
 }
 

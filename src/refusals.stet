@@ -63,6 +63,16 @@ pub fn unit_has_strands() -> Error {
   error.conflict("Strands are connected to this unit.", code: "unit_in_use")
 }
 
+pub fn unit_has_households() -> Error {
+  error.conflict("This unit serves a household.", code: "unit_in_use")
+}
+
+pub fn not_a_terminal(id: Str) -> Error {
+  error.with_sentence(error.new(422, code: "not_a_terminal"), `Unit {id} isn't a terminal.`, [
+    ("id", id),
+  ])
+}
+
 pub fn unknown_port(unit: Str, port: Str) -> Error {
   error.with_sentence(error.new(422, code: "unknown_port"), `Unit {unit} has no port {port}.`, [
     ("unit", unit),

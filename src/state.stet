@@ -4,7 +4,7 @@ import server/saved_state { Tx }
 import server/store { Index, InMemory, Table }
 import ./access
 import ./equipment { Model }
-import ./fields { Label, Loss, Remark }
+import ./fields { Label, Loss, Name, Remark }
 
 // An installed piece of equipment.
 pub data Unit { model: Label, location: Remark }
@@ -30,11 +30,20 @@ pub StrandIndexes is store.Indexes<Label, Strand> {
   }
 }
 
+// `unit` is the terminal that serves it. Neighbors may share one.
+pub data Household { name: Name, contact: Remark, unit: Label }
+pub data HouseholdIndexes { unit: Index<Text> }
+
+pub HouseholdIndexes is store.Indexes<Label, Household> {
+  fn add_keys(edit self, _id: Label, household: Household) { @unit.add(household.unit) }
+}
+
 pub type State {
   // A model can have thousands of ports, so readers share it and don't copy it.
   pub models: Table<Label, Frozen<Model>> = Table(),
   pub units: Table<Label, Unit, InMemory, UnitIndexes> = Table(),
   pub strands: Table<Label, Strand, InMemory, StrandIndexes> = Table(),
+  pub households: Table<Label, Household, InMemory, HouseholdIndexes> = Table(),
 }
 
 pub State is store.Tables
@@ -46,7 +55,8 @@ pub State is saved_state.Stored {
 
   // Routes refuse a bad request in their own words. These are for the day that one forgets to.
   fn rules(before: State, after: State, edit tx: Tx) {
-    State { models, units, strands } = after  // A new table won't compile until it's listed here.
+    // A new table won't compile until it's listed here.
+    State { models, units, strands, households } = after
 
     by_engineer = models.all_changes(before.models, (_, _, _) => tx.role >= access.engineer_rank)
     tx.guard_rule("only an engineer changes a model", by_engineer)
@@ -68,6 +78,23 @@ pub State is saved_state.Stored {
       })
 
     tx.guard_rule("a strand is in a port that accepts it", ends_fit)
+
+    keeps_roles = models.all_changes(before.models, (id, was, now) => {
+      was?.role == now?.role or before.units.count_by(it => it.model, id) == 0
+    })
+
+    tx.guard_rule("a model that has units keeps its role", keeps_roles)
+
+    at_terminals = households.all_new_values(
+      before.households,
+      household => household.unit,
+      unit => after.is_terminal(unit),
+    )
+      and units.all_changes(before.units, (id, _, _) => {
+        after.is_terminal(id) or households.count_by(it => it.unit, id) == 0
+      })
+
+    tx.guard_rule("a household is served by a terminal", at_terminals)
   }
 }
 
@@ -76,6 +103,8 @@ fn State.fits(self, end: End) -> Bool {
 }
 
 fn State.strands_fit(self, unit: Label) -> Bool { @ends_at(unit).all(((_, end)) => @fits(end)) }
+
+fn State.is_terminal(self, unit: Label) -> Bool { @model_of(unit)?.role == :terminal }
 
 // Returns none if there's no such unit.
 pub fn State.model_of(self, unit: Label) -> Frozen<Model>? {

@@ -15,6 +15,8 @@ fn sample() -> State {
   state.units.insert("olt-1", Unit { model: "olt", location: "" })
   state.units.insert("ont-1", Unit { model: "ont", location: "" })
   state.strands.insert("drop", drop("pon", "sc"))
+  state.units.insert("ont-2", Unit { model: "ont", location: "" })
+  state.households.insert("home", Household { name: "Gurung", contact: "", unit: "ont-2" })
   state
 }
 
@@ -57,4 +59,17 @@ test "a strand is in a port that accepts it" {
 
 test "the store sees a second strand in a port" {
   expect sample().strands.has_conflict("second", drop("lan", "sc"))
+}
+
+test "a model that has units keeps its role" {
+  expect broken_by(state => state.models.put("ont", one_port(:source, "pon", "sc")))
+    == "a model that has units keeps its role"
+}
+
+test "a household is served by a terminal" {
+  rule = "a household is served by a terminal"
+  at_source = Household { name: "Rai", contact: "", unit: "olt-1" }
+  expect broken_by(state => state.households.put("home", at_source)) == rule
+  expect broken_by(state => state.units.remove("ont-2")) == rule
+  expect broken_by(state => state.units.put("ont-2", Unit { model: "olt", location: "" })) == rule
 }

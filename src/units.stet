@@ -19,6 +19,7 @@ pub fn install(edit state: State, id: Label, take unit: Unit) {
 pub fn remove(edit state: State, id: Label) {
   if not state.units.has(id) { fail error.not_found() }
   if state.strands.count_by(it => it.unit, id) > 0 { fail refusals.unit_has_strands() }
+  if state.households.count_by(it => it.unit, id) > 0 { fail refusals.unit_has_households() }
   state.units.remove(id)
 }
 
