@@ -14,6 +14,7 @@ import ./models
 import ./refusals
 import ./state { database }
 import ./strands
+import ./traces
 import ./units
 
 fn add_routes(edit router: http.Router<Text>) {
@@ -22,6 +23,7 @@ fn add_routes(edit router: http.Router<Text>) {
   units.add_routes(edit router)
   strands.add_routes(edit router)
   households.add_routes(edit router)
+  traces.add_routes(edit router)
   router.health("/healthz", () => true)
 }
 

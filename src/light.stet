@@ -1,0 +1,76 @@
+// Follows light through the installed units and strands.
+import json { Json }
+import ./equipment { Model }
+import ./fields { Label, Loss }
+import ./state { End, Household, State }
+
+// A port of an installed unit.
+pub data Place { unit: Label, port: Label }
+
+// Light goes from one port to another along a strand, or else by a path inside a unit.
+pub data Step { from: Place, to: Place, strand: Label?, loss_cdb: Loss }
+pub Step is Json { writes_null = true }
+
+// What a trace finds where it ends.
+pub type Status =
+  | lit        // a source
+  | unplugged  // a port with no strand
+  | dead_end   // a port that nothing inside its unit leads to
+  | looped     // a port that it has already been through
+
+// The steps begin at the household, and go back toward the source. Only a lit path has a loss.
+pub data Trace { status: Status, loss_cdb: Int?, ends_at: Place, steps: List<Step> }
+pub Trace is Json { writes_null = true }
+
+pub fn trace_household(state: State, household: Household) -> Trace {
+  ports = installed_model(state, household.unit).ports.keys()
+  [port] = ports else panic("a terminal has one port")
+  trace(state, Place { unit: household.unit, port })
+}
+
+// Finds where the light that would enter a unit at `start` comes from.
+pub fn trace(state: State, start: Place) -> Trace {
+  var steps = List<Step>(), entered = Set<Place>(), at = start
+  loop {
+    if entered.has(at) {
+      return Trace { status: :looped, loss_cdb: none, ends_at: at, steps }
+    }
+
+    entered.add(at)
+
+    along = strand_into(state, at)
+      else return Trace { status: :unplugged, loss_cdb: none, ends_at: at, steps }
+    steps.push(along)
+    at = along.from
+
+    model = installed_model(state, at.unit)
+    if model.role is :source {
+      return Trace { status: :lit, loss_cdb: steps.sum(step => step.loss_cdb), ends_at: at, steps }
+    }
+
+    inside = path_into(model, at)
+      else return Trace { status: :dead_end, loss_cdb: none, ends_at: at, steps }
+    steps.push(inside)
+    at = inside.from
+  }
+}
+
+fn installed_model(state: State, unit: Label) -> Frozen<Model> {
+  state.model_of(unit) else panic("strands and households name only installed units")
+}
+
+fn place_of(end: End) -> Place { Place { unit: end.unit, port: end.port } }
+
+fn strand_into(state: State, to: Place) -> Step? {
+  (id, strand) = try state.strand_in(to.unit, to.port)
+  from = if place_of(strand.a) == to { place_of(strand.b) } else { place_of(strand.a) }
+  Step { from, to, strand: id, loss_cdb: strand.loss_cdb }
+}
+
+fn path_into(model: Model, to: Place) -> Step? {
+  path = try model.paths.first_where(
+    path => path.to == to.port or (path.two_way and path.from == to.port)
+  )
+  port = if path.to == to.port { path.from } else { path.to }
+  Step { from: Place { unit: to.unit, port }, to, strand: none, loss_cdb: path.loss_cdb }
+}

@@ -1,0 +1,64 @@
+import server/scenarios { TestClient }
+import ./helpers { put_strand, village, with_server }
+
+// Returns how a household's trace ends, as in "lit olt-1 pon1 608".
+fn ending(client: TestClient, household: Str) -> Text {
+  reply = client.get("/households/{household}/trace")
+  place = "{reply.text_at("ends_at.unit")} {reply.text_at("ends_at.port")}"
+  "{reply.text_at("status")} {place} {reply.json_at("loss_cdb")}"
+}
+
+test "a trace adds up every strand and inner path back to the source" with scenarios {
+  with_server(() => {
+    admin = village()
+    expect ending(admin, "home-1") == "lit olt-1 pon1 {43 + 350 + 215}"
+    expect ending(admin, "home-2") == "lit olt-1 pon1 {7 + 20 + 102 + 371 + 215}"
+    expect admin.get("/households/home-4/trace").status() == 404
+
+    reply = admin.get("/households/home-1/trace")
+    expect reply.int_at("steps.size") == 3
+    expect reply.json_at("steps.0")
+      == `{"from":{"unit":"split-1","port":"out1"},"to":{"unit":"ont-1","port":"pon"},"strand":"drop-1","loss_cdb":43}`
+    expect reply.json_at("steps.1")
+      == `{"from":{"unit":"split-1","port":"in"},"to":{"unit":"split-1","port":"out1"},"strand":null,"loss_cdb":350}`
+  })
+}
+
+test "a dark household's trace says where it stops, and has no loss" with scenarios {
+  with_server(() => {
+    admin = village()
+    expect ending(admin, "home-3") == "unplugged ont-3 pon null"
+
+    _ = admin.delete("/strands/feeder")
+    expect ending(admin, "home-2") == "unplugged split-1 in null"
+
+    // The splitter is the wrong way round, and then it feeds itself.
+    _ = put_strand(admin, "drop-2", "ont-2 pon sc-apc", "split-1 in sc-apc")
+    expect ending(admin, "home-2") == "dead_end split-1 in null"
+    _ = put_strand(admin, "drop-2", "wall-2 front sc-apc", "split-1 in sc-apc")
+    expect ending(admin, "home-1") == "looped split-1 in null"
+  })
+}
+
+test "a trace follows an edit of a model" with scenarios {
+  with_server(() => {
+    admin = village()
+    adapter = admin.get("/models/adapter").body.replace(`"id":"adapter",`, "")
+    expect admin.put("/models/adapter", adapter.replace(":20,", ":35,")).status() == 200
+    expect ending(admin, "home-2") == "lit olt-1 pon1 730"
+
+    // Its light enters at the back, so it needs the path to go both ways.
+    expect admin.put("/models/adapter", adapter.replace("true", "false")).status() == 200
+    expect ending(admin, "home-2") == "dead_end wall-2 front null"
+  })
+}
+
+test "every household's trace is summed up, a page at a time" with scenarios {
+  with_server(() => {
+    admin = village()
+    first = admin.get("/traces?limit=2")
+    expect (first.int_at("items.0.loss_cdb"), first.int_at("items.1.loss_cdb")) == (608, 715)
+    expect admin.get("/traces?from={first.text_at("next")}").body
+      == `{"items":[{"household":"home-3","status":"unplugged","loss_cdb":null,"ends_at":{"unit":"ont-3","port":"pon"}}],"next":null}`
+  })
+}
