@@ -14,6 +14,11 @@ pub type Ports = Map<Label, Port> where 1 <= it.size <= 2048, "must have 1 to 2,
 // adapter or a splice is `two_way`, since it doesn't matter which side faces the source.
 pub data InnerPath { from: Label, to: Label, loss_cdb: Loss, two_way: Bool = false }
 
+// Returns the port where light that enters at `port` leaves, if it takes this path.
+pub fn InnerPath.exit_for(self, port: Label) -> Label? {
+  if @from == port { @to } else if @two_way and @to == port { @from } else { none }
+}
+
 pub data Model is Json {
   description: Remark = "",
   role: Role,

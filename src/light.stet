@@ -2,7 +2,7 @@
 import json { Json }
 import ./equipment { Model }
 import ./fields { Label, Loss }
-import ./state { End, Household, State }
+import ./state { End, Household, State, Strand }
 
 // A port of an installed unit.
 pub data Place { unit: Label, port: Label }
@@ -73,4 +73,28 @@ fn path_into(model: Model, to: Place) -> Step? {
   )
   port = if path.to == to.port { path.from } else { path.to }
   Step { from: Place { unit: to.unit, port }, to, strand: none, loss_cdb: path.loss_cdb }
+}
+
+// Returns the ids of the households whose light comes along any of these strands, in order. It
+// works forward from the strands, so it doesn't visit the rest of the network.
+pub fn households_behind(state: State, strands: [Strand]) -> List<Label> {
+  var pending = List<Place>()
+  for strand in strands {
+    for end in [place_of(strand.a), place_of(strand.b)] {
+      if trace(state, end).status is :lit { pending.push(end) }
+    }
+  }
+
+  var entered = Set<Place>(), found = List<Label>()
+  while pending.pop() is some(at) {
+    if entered.has(at) { continue }  // One of the strands is behind another.
+    entered.add(at)
+    found.append(state.households.all_with_key(it => it.unit, at.unit).keys())
+    for path in installed_model(state, at.unit).paths {
+      port = path.exit_for(at.port) else continue
+      if strand_into(state, Place { unit: at.unit, port }) is some(step) { pending.push(step.from) }
+    }
+  }
+
+  found.sorted()
 }

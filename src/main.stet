@@ -9,6 +9,7 @@ import server/members
 import server/saved_state
 import ./access
 import ./accounts
+import ./cuts
 import ./households
 import ./models
 import ./refusals
@@ -24,6 +25,7 @@ fn add_routes(edit router: http.Router<Text>) {
   strands.add_routes(edit router)
   households.add_routes(edit router)
   traces.add_routes(edit router)
+  cuts.add_routes(edit router)
   router.health("/healthz", () => true)
 }
 

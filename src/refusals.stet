@@ -59,6 +59,12 @@ pub fn unknown_unit(id: Str) -> Error {
   error.with_sentence(error.new(422, code: "unknown_unit"), `There's no unit {id}.`, [("id", id)])
 }
 
+pub fn unknown_strand(id: Str) -> Error {
+  error.with_sentence(error.new(422, code: "unknown_strand"), `There's no strand {id}.`, [
+    ("id", id),
+  ])
+}
+
 pub fn unit_has_strands() -> Error {
   error.conflict("Strands are connected to this unit.", code: "unit_in_use")
 }

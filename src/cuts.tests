@@ -1,0 +1,46 @@
+import server/scenarios { TestClient }
+import ./helpers { add_household, refusal, village, with_server }
+
+fn who(client: TestClient, cut: Str) -> List<Text> {
+  reply = client.post("/cut-check", cut)
+  List.filled_by(reply.int_at("households.size"), i => reply.text_at("households.{i}.id"))
+}
+
+test "a cut affects the households behind it, once each" with scenarios {
+  with_server(() => {
+    admin = village()
+    _ = add_household(admin, "annex", "ont-2")
+    expect who(admin, `{"strands":["feeder"]}`) == ["annex", "home-1", "home-2"]
+    expect who(admin, `{"strands":["span"]}`) == ["annex", "home-2"]
+    expect who(admin, `{"strands":["drop-1","feeder","drop-1"]}`) == ["annex", "home-1", "home-2"]
+    expect admin.post("/cut-check", `{"strands":["drop-1"]}`).body
+      == `{"households":[{"id":"home-1","name":"home-1","contact":"","unit":"ont-1"}]}`
+  })
+}
+
+test "a unit that fails takes all of its strands with it" with scenarios {
+  with_server(() => {
+    admin = village()
+    expect who(admin, `{"units":["olt-1"]}`) == ["home-1", "home-2"]
+    expect who(admin, `{"units":["wall-2"]}`) == ["home-2"]
+    expect who(admin, `{"units":["ont-1"],"strands":["drop-2"]}`) == ["home-1", "home-2"]
+  })
+}
+
+test "a household that's dark already isn't affected" with scenarios {
+  with_server(() => {
+    admin = village()
+    _ = admin.delete("/strands/feeder")
+    expect who(admin, `{"strands":["drop-1"],"units":["ont-3"]}`) == []
+  })
+}
+
+test "a mistyped cut is refused, and isn't called harmless" with scenarios {
+  with_server(() => {
+    admin = village()
+    expect refusal(admin.post("/cut-check", `{"strands":["feder"]}`)) == "422 unknown_strand"
+    expect refusal(admin.post("/cut-check", `{"units":["olt-2"]}`)) == "422 unknown_unit"
+    expect refusal(admin.post("/cut-check", `{}`)) == "400 empty_cut"
+    expect admin.post("/cut-check", `{"units":["ont-3"],"strand":["feeder"]}`).status() == 400
+  })
+}
