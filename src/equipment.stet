@@ -54,3 +54,15 @@ pub fn Model.flaw(self) -> Flaw? {
 pub fn Model.accepts(self, port: Str, connector: Label) -> Bool {
   @ports.get(port) is some(found) and found.accepts.has(connector)
 }
+
+// Where the light that leaves by a port has entered the unit, and what it loses on the way.
+pub data Feed { from: Label, loss_cdb: Loss }
+
+pub fn Model.feed(self, port: Label) -> Feed? {
+  for path in @paths {
+    if path.to == port { return Feed { from: path.from, loss_cdb: path.loss_cdb } }
+    if path.two_way and path.from == port { return Feed { from: path.to, loss_cdb: path.loss_cdb } }
+  }
+
+  none
+}

@@ -68,11 +68,8 @@ fn strand_into(state: State, to: Place) -> Step? {
 }
 
 fn path_into(model: Model, to: Place) -> Step? {
-  path = try model.paths.first_where(
-    path => path.to == to.port or (path.two_way and path.from == to.port)
-  )
-  port = if path.to == to.port { path.from } else { path.to }
-  Step { from: Place { unit: to.unit, port }, to, strand: none, loss_cdb: path.loss_cdb }
+  feed = try model.feed(to.port)
+  Step { from: Place { unit: to.unit, port: feed.from }, to, strand: none, loss_cdb: feed.loss_cdb }
 }
 
 // Returns the ids of the households whose light comes along any of these strands, in order. It

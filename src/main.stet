@@ -13,6 +13,7 @@ import ./cuts
 import ./households
 import ./models
 import ./refusals
+import ./replacements
 import ./state { database }
 import ./strands
 import ./traces
@@ -26,6 +27,7 @@ fn add_routes(edit router: http.Router<Text>) {
   households.add_routes(edit router)
   traces.add_routes(edit router)
   cuts.add_routes(edit router)
+  replacements.add_routes(edit router)
   router.health("/healthz", () => true)
 }
 

@@ -1,0 +1,69 @@
+// Whether one model can take the place of another, given the strands that are plugged in.
+import json { Json }
+import ./equipment { Model }
+import ./fields { Label, Loss }
+import ./state { End }
+
+// What the new model calls each of the current one's ports. A port that's left out keeps its name.
+pub data Renames { ports: Map<Label, Label> }
+
+pub fn Renames.of(self, port: Label) -> Label { @ports.get(port) else port }
+
+// These name ports as the current model does.
+pub type Problem =
+  | different_role
+  | missing_port(Plug)
+  | wrong_connector(Plug)
+  | shared_port(Plug)
+  | missing_path(Route)
+
+pub Problem is Json { tag = :member("problem") }
+
+pub data Plug { port: Label, new_port: Label, connector: Label }
+pub data Route { from: Label, to: Label }
+pub data KeptPath { from: Label, to: Label, loss_cdb: Loss, new_loss_cdb: Loss }
+
+pub data Verdict is Json { fits: Bool, problems: List<Problem>, paths: List<KeptPath> }
+
+// Only the ports that hold one of `ends` matter, so a smaller model may fit.
+pub fn judge(current: Model, new: Model, ends: [End], renames: Renames) -> Verdict {
+  var problems = List<Problem>()
+  if new.role != current.role { problems.push(:different_role) }
+  problems.append(port_problems(new, ends, renames))
+
+  in_use = Set.of(ends.map(end => end.port))
+  var paths = List<KeptPath>()
+  for end in ends {
+    feed = current.feed(end.port) else continue
+    if not in_use.has(feed.from) { continue }
+    if new.feed(renames.of(end.port)) is some(new_feed) and new_feed.from == renames.of(feed.from) {
+      paths.push(KeptPath {
+        from: feed.from,
+        to: end.port,
+        loss_cdb: feed.loss_cdb,
+        new_loss_cdb: new_feed.loss_cdb,
+      })
+    } else {
+      problems.push(:missing_path(Route { from: feed.from, to: end.port }))
+    }
+  }
+
+  Verdict { fits: problems.is_empty(), problems, paths }
+}
+
+fn port_problems(new: Model, ends: [End], renames: Renames) -> List<Problem> {
+  var problems = List<Problem>(), taken = Set<Label>()
+  for end in ends {
+    plug = Plug { port: end.port, new_port: renames.of(end.port), connector: end.connector }
+    if not new.ports.has(plug.new_port) {
+      problems.push(:missing_port(plug))
+    } else if not new.accepts(plug.new_port, plug.connector) {
+      problems.push(:wrong_connector(plug))
+    }
+
+    if taken.has(plug.new_port) { problems.push(:shared_port(plug)) }
+    taken.add(plug.new_port)
+  }
+
+  problems
+}
