@@ -105,3 +105,7 @@ pub fn port_taken(end: End, strand: Str) -> Error {
 pub fn same_port() -> Error {
   error.new(422, "A strand's ends can't be in the same port.", code: "same_port")
 }
+
+pub fn does_not_fit() -> Error {
+  error.conflict("That model doesn't fit. The replacement check lists why.", code: "does_not_fit")
+}

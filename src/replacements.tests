@@ -1,5 +1,6 @@
+import tasks
 import server/scenarios { Reply, TestClient }
-import ./helpers { refusal, village, with_server }
+import ./helpers { add_strand, refusal, village, with_server }
 
 // Another maker's splitter, whose ports have other names. Port 3 takes another kind of connector.
 const three_way = `{"id":"three-way","role":"passive","ports":{"com":{"accepts":["splice"]},`
@@ -70,5 +71,48 @@ test "a mistyped proposal is refused" with scenarios {
     expect refusal(ask(admin, "split-1", `{"model":"prism"}`)) == "422 unknown_model"
     expect refusal(ask(admin, "split-1", `{"model":"splitter","ports":{"ou1":"out2"}}`))
       == "422 unknown_port"
+  })
+}
+
+test "a replacement moves the strands, and the households get its losses" with scenarios {
+  with_server(() => {
+    admin = with_spare()
+    expect refusal(admin.post("/units/split-1/replacement", proposal("1", "4")))
+      == "409 does_not_fit"
+    expect admin.get("/households/home-1/trace").int_at("loss_cdb") == 608
+
+    expect admin.post("/units/split-1/replacement", proposal("2", "1")).status() == 200
+    expect admin.get("/units/split-1").json_at("strands")
+      == `{"2":"drop-1","com":"feeder","1":"span"}`
+    expect admin.get("/households/home-1/trace").int_at("loss_cdb") == 43 + 530 + 215
+    expect admin.delete("/models/splitter").status() == 204
+  })
+}
+
+test "two strands can trade ports" with scenarios {
+  with_server(() => {
+    admin = village()
+    trade = `{"model":"splitter","ports":{"out1":"out2","out2":"out1"}}`
+    expect admin.post("/units/split-1/replacement", trade).status() == 200
+    expect admin.get("/households/home-1/trace").int_at("loss_cdb") == 43 + 371 + 215
+  })
+}
+
+test "a replacement can't take away a port that's plugged at the same time" with scenarios {
+  with_server(() => {
+    admin = village()
+    _ = admin.post(
+      "/models",
+      `{"id":"mini","role":"source","ports":{"pon1":{"accepts":["sc-upc"]}}}`,
+    )
+    statuses = simulate(
+      only: [],
+      () => tasks.all(
+        () => admin.post("/units/olt-1/replacement", `{"model":"mini"}`).status(),
+        () => add_strand(admin, "direct", "olt-1 pon2 sc-upc", "ont-3 pon sc-apc").status(),
+      ),
+    )
+
+    expect statuses == (200, 422) or statuses == (409, 201)
   })
 }
