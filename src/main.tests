@@ -1,0 +1,109 @@
+// Tests of the whole server: who may call each route, and what survives a crash.
+import tasks
+import server/access_test { Customer }
+import server/request_search
+import server/scenarios { Reply, TestClient, anonymous, as_user }
+import ./helpers { add_strand, hire, log_in, village, with_server }
+
+const trade_outputs = `{"model":"splitter","ports":{"out1":"out2","out2":"out1"}}`
+
+fn with_village(scene: fn()) {
+  with_server(() => {
+    _ = village()
+    scene()
+  })
+}
+
+// The whole staff shares one network, so a "customer" here is just some colleagues. They send each
+// kind of request once, so that the searches below have working ones to start from.
+fn set_up_colleagues(name: Str) -> Customer {
+  admin = log_in("admin")
+  _ = hire(admin, "{name}-engineer", "engineer")
+  _ = hire(admin, "{name}-technician", "technician")
+  leaver_id = hire(admin, "{name}-leaver", "engineer")
+  leaver = log_in("{name}-leaver")
+  expect admin.delete("/staff/{leaver_id}").status() == 204
+
+  change = `{"old_password":"NAME-engineer password","new_password":"NAME-engineer password"}`
+  engineer = as_user("{name}-engineer")
+    .with_login(log_in("{name}-engineer").post("/password", change.replace("NAME", name)))
+  technician = log_in("{name}-technician")
+
+  tray = `"description":"a tray","role":"passive","paths":[{"from":"a","to":"b","loss_cdb":5,"two_way":true}],`
+    + `"ports":{"a":{"accepts":["splice","sc-apc"]},"b":{"accepts":["splice"]}}}`
+  expect engineer.post("/models", "\{\"id\":\"{name}-tray\",{tray}").status() == 201
+  expect engineer.put("/models/{name}-tray", "\{{tray}").status() == 200
+  expect engineer.delete("/models/{name}-tray").status() == 204
+
+  model = `"role":"terminal","ports":{"pon":{"accepts":["sc-apc"]}}}`
+  expect engineer.post("/models", "\{\"id\":\"{name}\",{model}").status() == 201
+  expect engineer.put("/models/{name}", "\{{model}").status() == 200
+  for unit in [name, "{name}-spare"] {
+    expect helpers.install_unit(technician, unit, name).status() == 201
+  }
+
+  expect helpers.add_household(technician, name, name).status() == 201
+  (a, b) = ("{name} pon sc-apc", "{name}-spare pon sc-apc")
+  expect add_strand(technician, name, a, b).status() == 201
+  expect helpers.put_strand(technician, name, b, a).status() == 200
+  expect technician.put("/households/{name}", `{"name":"Rai","unit":"ont-1"}`).status() == 200
+  expect technician.post("/cut-check", `{"strands":["feeder"]}`).status() == 200
+  for route in ["replacement-check", "replacement"] {
+    expect technician.post("/units/{name}/{route}", `{"model":"ont"}`).status() == 200
+    expect technician.post("/units/split-1/{route}", trade_outputs).status() == 200
+  }
+
+  Customer {
+    people: [engineer, technician],
+    staff: [admin],
+    staff_only: ["/staff/*"],
+    refused: [
+      (technician, "POST PUT DELETE /models/*"),
+      (leaver, "/* except /login /healthz"),
+      (anonymous(), "/* except /login /healthz"),
+    ],
+  }
+}
+
+test "each route refuses strangers, and staff whose job it isn't" with scenarios {
+  set_time_limit(5m)
+  access_test.run(with_village, set_up_colleagues, [:shared("/*")])
+}
+
+// This fails if a generated request breaks a rule in state.stet, causes a panic or gets a 500.
+test "no sequence of requests breaks a rule" (seed: request_search.Seed) with scenarios {
+  set_time_limit(5m)
+  request_search.run(with_village, seed, set_up_colleagues, requests: 300)
+}
+
+fn record_work(client: TestClient, job: Int) -> Reply {
+  technician = client.with_header("idempotency-key", "job-{job}")
+  if job == 0 {
+    return add_strand(technician, "direct", "olt-1 pon2 sc-upc", "ont-3 pon sc-apc", 90)
+  }
+
+  technician.post("/units/split-1/replacement", trade_outputs)
+}
+
+fn losses(client: TestClient) -> List<Text> {
+  reply = client.get("/traces")
+  List.filled_by(3, i => reply.json_at("items.{i}.loss_cdb"))
+}
+
+// This runs many times, with a crash, a power loss or a bad disk at each write in turn.
+test "whatever fails, acknowledged work is kept, and none is done by half or twice" with scenarios {
+  set_time_limit(5m)
+  with_server(() => {
+    admin = village()
+    replies = simulate(() => tasks.map_index(2, job => record_work(admin, job)))
+
+    saved = losses(admin)
+    expect saved[2] == "90" or (saved[2] == "null" and replies[0].end is not :status(201))
+    expect saved[..2] == ["629", "694"]
+      or (saved[..2] == ["608", "715"] and replies[1].end is not :status(200))
+
+    // Trading the two ports a second time would put them back.
+    expect tasks.map_index(2, job => record_work(admin, job).status()) == [201, 200]
+    expect losses(admin) == ["629", "694", "90"]
+  })
+}
