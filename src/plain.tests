@@ -1,0 +1,79 @@
+// A slow, obvious network, written from the spec's words. It calls nothing of the service's, and
+// works the other way round: it shines light forward from the sources.
+
+pub data Arc { from: Text, to: Text, loss: Int }
+pub data Design { role: Text, sockets: List<(Text, Text)>, arcs: List<Arc> }  // (port, connector)
+pub data Tip { unit: Text, port: Text, connector: Text }
+pub data Fiber { tips: List<Tip>, loss: Int }
+
+pub data Network {
+  designs: Map<Text, Design> = Map(),
+  units: Map<Text, Text> = Map(),  // each unit's design
+  fibers: Map<Text, Fiber> = Map(),
+  homes: Map<Text, Text> = Map(),  // each home's unit
+}
+
+pub fn Network.design_of(self, unit: Str) -> Design? { @designs.get(try @units.get(unit)) }
+pub fn Network.tips(self) -> List<Tip> { @fibers.values().flat_map(fiber => fiber.tips) }
+
+// A change should be accepted just when this is true afterward.
+pub fn Network.is_sound(self) -> Bool {
+  tips = @tips()
+  tips.all(tip => tips.count(other => (other.unit, other.port) == (tip.unit, tip.port)) == 1)
+    and tips.all(
+      tip => @design_of(tip.unit) is some(design) and design.sockets.has((tip.port, tip.connector))
+    )
+    and @units.all((_, design) => @designs.has(design))
+    and @homes.all((_, unit) => @design_of(unit) is some(design) and design.role == "terminal")
+}
+
+// The loss at each home that gets light.
+pub fn Network.lit_homes(self) -> Map<Text, Int> {
+  var lit = Map<Text, Int>()
+  for tip in @tips() {
+    if @design_of(tip.unit) is some(design) and design.role == "source" {
+      @shine(tip.unit, tip.port, 0, edit lit)
+    }
+  }
+
+  lit
+}
+
+fn Network.shine(self, unit: Str, port: Str, lost: Int, edit lit: Map<Text, Int>) {
+  for _, fiber in @fibers {
+    for side, tip in fiber.tips {
+      if tip.unit != unit or tip.port != port { continue }
+      far = fiber.tips[1 - side]
+      for home, terminal in @homes {
+        if terminal == far.unit { lit[home] = lost + fiber.loss }
+      }
+
+      design = @design_of(far.unit) else panic("the network is sound")
+      for arc in design.arcs {
+        if arc.from == far.port {
+          @shine(far.unit, arc.to, lost + fiber.loss + arc.loss, edit lit)
+        }
+      }
+    }
+  }
+}
+
+// The homes that are lit here, and not in `other`.
+pub fn Network.darkened_in(self, other: Network) -> List<Text> {
+  still_lit = other.lit_homes()
+  @lit_homes().keys().filter(home => not still_lit.has(home)).sorted()
+}
+
+// Whether every way through the unit between two ports in use is still there in `other`, where the
+// ports have these new names.
+pub fn Network.keeps_ways_in(self, other: Network, unit: Str, names: Map<Text, Text>) -> Bool {
+  (was, now) = (@design_of(unit) else return false, other.design_of(unit) else return false)
+  used = @tips().filter(tip => tip.unit == unit).map(tip => tip.port)
+  was.role == now.role
+    and was.arcs.filter(arc => used.has(arc.from) and used.has(arc.to)).all(arc => {
+      now.arcs.any(
+        kept => kept.from == (names.get(arc.from) else arc.from)
+          and kept.to == (names.get(arc.to) else arc.to)
+      )
+    })
+}
