@@ -1,0 +1,137 @@
+// Runs the built server on the largest model, with every port in use, at the end of a long chain.
+// It starts in an empty folder, with the program's path in PROGRAM and its address in URL.
+import exec
+import json
+import settings
+import tasks
+import web
+
+const outputs = 2047
+const adapters = 500
+const most_loss = 10_000
+const password = "a long password"
+
+fn start() -> exec.Child {
+  program = settings.program("PROGRAM") else panic("PROGRAM isn't set")
+  options = exec.Start {
+    output: :pipe,
+    error: :inherit,
+    overrides: exec.any_environment(),
+    settings: [
+      exec.EnvVar { name: "ADMIN_NAME", value: "admin" },
+      exec.EnvVar { name: "ADMIN_PASSWORD", value: password },
+    ],
+  }
+
+  :started(server) = exec.start(program, options) else panic("the server didn't start")
+  if Exec.stream(server, :output)?.next() is none { panic("the server didn't start") }
+  server
+}
+
+// Port and connector names are as long as they can be.
+fn long(n: Int) -> Text { n.zero_pad(64) }
+
+// Port 0 feeds all of the others.
+fn model_fields(role: Str, port_count: Int) -> json.Writer {
+  accepts = List.filled_by(16, i => long(i))
+  var ports = json.object(), paths = List<InnerPath>()
+  for i in 0..port_count {
+    ports = ports.object(long(i), json.object().put("accepts", accepts))
+    if i > 0 {
+      paths.push(InnerPath { from: long(0), to: long(i), loss_cdb: most_loss })
+    }
+  }
+
+  json.object().put("role", role).object("ports", ports).put("paths", paths)
+}
+
+data InnerPath is json.Json { from: Text, to: Text, loss_cdb: Int }
+data End is json.Json { unit: Text, port: Text, connector: Text }
+
+fn post(api: web.Client, path: Url, take body: json.Writer) -> json.Doc {
+  json.parse(api.post(path, :json(body.finish())).body)
+}
+
+fn install(api: web.Client, id: Str, model: Str) {
+  _ = post(api, "/units", json.object().put("id", id).put("model", model))
+}
+
+// The strand has the id of the unit that it feeds.
+fn feed(api: web.Client, unit: Str, from: Str, port: Int) {
+  a = End { unit: from, port: long(port), connector: long(15) }
+  b = End { unit, port: long(0), connector: long(15) }
+  strand = json.object().put("id", unit).put("a", a).put("b", b).put("loss_cdb", most_loss)
+  _ = post(api, "/strands", strand)
+}
+
+fn build_network(api: web.Client) {
+  for (id, role, port_count) in [
+    ("olt", "source", 1),
+    ("adapter", "passive", 2),
+    ("splitter", "passive", outputs + 1),
+    ("ont", "terminal", 1),
+  ] {
+    _ = post(api, "/models", model_fields(role, port_count).put("id", id))
+  }
+
+  install(api, "olt", "olt")
+  install(api, "splitter", "splitter")
+  _ = tasks.map_index(adapters, max_tasks: 32, i => install(api, "adapter-{i}", "adapter"))
+  feed(api, "adapter-0", "olt", 0)
+  _ = tasks.map_index(
+    adapters - 1,
+    max_tasks: 32,
+    i => feed(api, "adapter-{i + 1}", "adapter-{i}", 1),
+  )
+  feed(api, "splitter", "adapter-{adapters - 1}", 1)
+  _ = tasks.map_index(outputs, max_tasks: 32, i => {
+    install(api, "ont-{i}", "ont")
+    feed(api, "ont-{i}", "splitter", i + 1)
+    home = json.object().put("id", "home-{i}").put("name", "घ".repeat(200)).put("unit", "ont-{i}")
+    _ = post(api, "/households", home.put("contact", "घ".repeat(1000)))
+  })
+}
+
+fn check_answers(api: web.Client) {
+  loss = (2 * adapters + 3) * most_loss
+  trace = json.parse(api.get("/households/home-0/trace").body)
+  if trace.at("loss_cdb").int() != loss { panic("the loss is wrong") }
+
+  page = json.parse(api.get("/traces?limit=200").body)
+  if page.at("items").item(199).at("loss_cdb").int() != loss { panic("a listed loss is wrong") }
+
+  for unit in ["olt", "splitter"] {
+    cut = post(api, "/cut-check", json.object().put("units", [unit]))
+    if cut.at("households").items().count() != outputs { panic("the cut's list is wrong") }
+  }
+}
+
+fn main() {
+  url = settings.url("URL") else panic("URL isn't set")
+  var api = web.Client { site: web.site(url) }, server = start()
+  login = post(api, "/login", json.object().put("name", "admin").put("password", password))
+  api.auth = web.bearer_from_secret(login.at("token").text(), url)
+  build_network(api)
+
+  splitter = model_fields("passive", outputs + 1).put("description", "edited").finish()
+  _ = api.request("/models/splitter", web.Request { method: "PUT", body: :json(splitter) })
+
+  // Every output moves to the next port.
+  var ports = json.object()
+  for i in 1..=outputs { ports = ports.put(long(i), long(i % outputs + 1)) }
+  _ = post(
+    api,
+    "/units/splitter/replacement",
+    json.object().put("model", "splitter").object("ports", ports),
+  )
+
+  // It's all really on the disk.
+  _ = exec.stop(server, :kill, 0s)
+  server = start()
+  check_answers(api)
+  if json.parse(api.get("/strands/ont-0").body).at("a").at("port").text() != long(2) {
+    panic("the replacement is lost")
+  }
+
+  if exec.stop(server, :term, 10s) is not :exited(0) { panic("the server didn't stop cleanly") }
+}
