@@ -3,6 +3,7 @@ import json { Json }
 import ./equipment { Model }
 import ./fields { Label, Loss }
 import ./state { End }
+import ./wiring
 
 // What the new model calls each of the current one's ports. A port that's left out keeps its name.
 pub data Renames { ports: Map<Label, Label> }
@@ -25,15 +26,48 @@ pub data KeptPath { from: Label, to: Label, loss_cdb: Loss, new_loss_cdb: Loss }
 
 pub data Verdict is Json { fits: Bool, problems: List<Problem>, paths: List<KeptPath> }
 
+// Every end gets a port of its own, which accepts it.
+pub spec fn has_ports_for(new: Model, ends: [End], renames: Renames) -> Bool {
+  every i in 0..ends.size {
+    wiring.takes(new, renames.of(ends[i].port), ends[i].connector)
+      and every j in 0..i { renames.of(ends[j].port) != renames.of(ends[i].port) }
+  }
+}
+
+// If light reaches `port` from another port that's in use, it would still do so.
+spec fn keeps_light(
+  current: Model,
+  new: Model,
+  ends: [End],
+  renames: Renames,
+  port: Label,
+) -> Bool {
+  if current.feed(port) is some(feed) and ends.any(end => end.port == feed.from) {
+    new.feed(renames.of(port)) is some(new_feed) and new_feed.from == renames.of(feed.from)
+  } else {
+    true
+  }
+}
+
 // Only the ports that hold one of `ends` matter, so a smaller model may fit.
 pub fn judge(current: Model, new: Model, ends: [End], renames: Renames) -> Verdict {
+  claim result.fits
+    == (new.role == current.role
+      and has_ports_for(new, ends, renames)
+      and every end in ends { keeps_light(current, new, ends, renames, end.port) })
+
   var problems = List<Problem>()
   if new.role != current.role { problems.push(:different_role) }
   problems.append(port_problems(new, ends, renames))
 
   in_use = Set.of(ends.map(end => end.port))
   var paths = List<KeptPath>()
-  for end in ends {
+  for done, end in ends {
+    invariant problems.is_empty()
+      == (new.role == current.role
+        and has_ports_for(new, ends, renames)
+        and every i in 0..done { keeps_light(current, new, ends, renames, ends[i].port) })
+
     feed = current.feed(end.port) else continue
     if not in_use.has(feed.from) { continue }
     if new.feed(renames.of(end.port)) is some(new_feed) and new_feed.from == renames.of(feed.from) {
@@ -52,8 +86,15 @@ pub fn judge(current: Model, new: Model, ends: [End], renames: Renames) -> Verdi
 }
 
 fn port_problems(new: Model, ends: [End], renames: Renames) -> List<Problem> {
+  claim result.is_empty() == has_ports_for(new, ends, renames)
+
   var problems = List<Problem>(), taken = Set<Label>()
-  for end in ends {
+  for done, end in ends {
+    invariant problems.is_empty() == has_ports_for(new, ends[..done], renames)
+    invariant every port: Label {
+      taken.has(port) == any i in 0..done { renames.of(ends[i].port) == port }
+    }
+
     plug = Plug { port: end.port, new_port: renames.of(end.port), connector: end.connector }
     if not new.ports.has(plug.new_port) {
       problems.push(:missing_port(plug))

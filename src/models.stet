@@ -10,6 +10,7 @@ import ./fields { Label }
 import ./paging { Listing, Wanted }
 import ./refusals
 import ./state { database, State }
+import ./wiring
 
 pub fn define(edit state: State, id: Label, take model: Model) {
   if model.flaw() is some(flaw) { fail refusals.flawed_model(flaw) }
@@ -19,16 +20,29 @@ pub fn define(edit state: State, id: Label, take model: Model) {
 
 // The new description applies to every unit of the model at once.
 pub fn revise(edit state: State, id: Label, take model: Model) {
+  claim if wiring.all_ends_fit(old state) { wiring.all_ends_fit(state) }
+
   current = error.found(state.models.get(id))
   if model.flaw() is some(flaw) { fail refusals.flawed_model(flaw) }
-  for unit in state.units.all_with_key(it => it.model, id).keys() {
-    if model.role != current.role { fail refusals.role_in_use() }
-    for (strand, end) in state.ends_at(unit) {
-      if not model.accepts(end.port, end.connector) { fail refusals.port_in_use(end, strand) }
-    }
+  installed = state.units.all_with_key(it => it.model, id).keys()
+  if model.role != current.role and not installed.is_empty() { fail refusals.role_in_use() }
+  for done, unit in installed {
+    invariant every i in 0..done { wiring.takes_ends_at(state, installed[i], model) }
+
+    check_ports_in_use(state, unit, model)
   }
 
   state.models.put(id, Frozen.of(model))
+}
+
+fn check_ports_in_use(state: State, unit: Label, model: Model) {
+  claim if succeeds { wiring.takes_ends_at(state, unit, model) }
+
+  ends = state.ends_at(unit)
+  if ends.first_where(((_, end)) => not model.accepts(end.port, end.connector))
+      is some((strand, end)) {
+    fail refusals.port_in_use(end, strand)
+  }
 }
 
 pub fn remove(edit state: State, id: Label) {

@@ -8,29 +8,95 @@ import ./fields { Label }
 import ./fit { Renames, Verdict }
 import ./refusals
 import ./state { database, End, State, Strand }
+import ./wiring
+
+spec fn is_plugged(state: State, end: End) -> Bool {
+  any id: Label {
+    state.strands.row(id) is some(strand) and (strand.a == end or strand.b == end)
+  }
+}
 
 pub fn assess(state: State, unit: Label, model: Label, renames: Renames) -> Verdict {
+  claim if succeeds { state.units.row(unit) is not none }
+
+  // If it fits, each strand in the unit gets a port that accepts it, and no two get the same one.
+  claim if succeeds and result.fits {
+    state.models.row(model) is some(found) and every end: End {
+      if end.unit == unit and is_plugged(state, end) {
+        wiring.takes(found, renames.of(end.port), end.connector)
+      }
+    }
+  }
+
+  claim if succeeds and result.fits {
+    every one: End, other: End {
+      if one.unit == unit
+          and other.unit == unit
+          and one.port != other.port
+          and is_plugged(state, one)
+          and is_plugged(state, other) {
+        renames.of(one.port) != renames.of(other.port)
+      }
+    }
+  }
+
   current = error.found(state.model_of(unit))
   new = state.models.get(model) else fail refusals.unknown_model(model)
   for port, _ in renames.ports {
     if not current.ports.has(port) { fail refusals.unknown_port(unit, port) }
   }
 
-  fit.judge(current, new, state.ends_at(unit).map(((_, end)) => end), renames)
+  ends = state.ends_at(unit).map(((_, end)) => end)
+  prove every end: End {
+    if end.unit == unit and is_plugged(state, end) { ends.has(end) }
+  }
+
+  fit.judge(current, new, ends, renames)
 }
 
 // The unit keeps its id, its location and its households, and its strands move to the new ports.
 pub fn replace_unit(edit state: State, unit: Label, model: Label, renames: Renames) -> Verdict {
+  claim if wiring.all_ends_fit(old state) { wiring.all_ends_fit(state) }
+  claim if wiring.no_port_is_shared(old state) { wiring.no_port_is_shared(state) }
+
   verdict = assess(state, unit, model, renames)
   if not verdict.fits { fail refusals.does_not_fit() }
 
-  for (id, strand) in state.strands.all_with_key(it => it.unit, unit).to_list() {
-    (a, b) = (moved(strand.a, unit, renames), moved(strand.b, unit, renames))
-    state.strands.put(id, Strand { ..strand, a, b })
+  prove every id: Label {
+    if state.strands.row(id) is some(strand) {
+      is_plugged(state, strand.a) and is_plugged(state, strand.b)
+    }
   }
 
+  move_strands(edit state, unit, renames)
   _ = state.units.update(unit, row => { row.model = model })
   verdict
+}
+
+fn move_strands(edit state: State, unit: Label, renames: Renames) {
+  claim identical(state, State { ..old state, strands: state.strands })
+  claim every id: Label {
+    state.strands.row(id)
+      == (old state).strands.row(id).map(strand => rerouted(strand, unit, renames))
+  }
+
+  ids = state.strands.all_with_key(it => it.unit, unit).keys()
+  for done, id in ids {
+    invariant every key: Label {
+      state.strands.row(key)
+        == if ids[..done].has(key) {
+          (old state).strands.row(key).map(strand => rerouted(strand, unit, renames))
+        } else {
+          (old state).strands.row(key)
+        }
+    }
+
+    _ = state.strands.update(id, strand => { strand = rerouted(strand, unit, renames) })
+  }
+}
+
+fn rerouted(strand: Strand, unit: Label, renames: Renames) -> Strand {
+  Strand { ..strand, a: moved(strand.a, unit, renames), b: moved(strand.b, unit, renames) }
 }
 
 fn moved(end: End, unit: Label, renames: Renames) -> End {

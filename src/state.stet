@@ -5,6 +5,7 @@ import server/store { Index, InMemory, Table }
 import ./access
 import ./equipment { Model }
 import ./fields { Label, Loss, Name, Remark }
+import ./wiring
 
 // An installed piece of equipment.
 pub data Unit { model: Label, location: Remark }
@@ -95,6 +96,11 @@ pub State is saved_state.Stored {
       })
 
     tx.guard_rule("a household is served by a terminal", at_terminals)
+
+    if not tx.skips_proof {
+      proved require if wiring.all_ends_fit(before) { wiring.all_ends_fit(after) }
+      proved require if wiring.no_port_is_shared(before) { wiring.no_port_is_shared(after) }
+    }
   }
 }
 
@@ -113,8 +119,21 @@ pub fn State.model_of(self, unit: Label) -> Frozen<Model>? {
 
 // The ends that are plugged into a unit, each with its strand's id.
 pub fn State.ends_at(self, unit: Label) -> List<(Label, End)> {
+  claim every id: Label {
+    if @strands.row(id) is some(strand) {
+      (strand.a.unit != unit or result.has((id, strand.a)))
+        and (strand.b.unit != unit or result.has((id, strand.b)))
+    }
+  }
+
   var ends = List<(Label, End)>()
-  for (id, strand) in @strands.all_with_key(it => it.unit, unit).to_list() {
+  rows = @strands.all_with_key(it => it.unit, unit).to_list()
+  for done, (id, strand) in rows {
+    invariant every i in 0..done {
+      (rows[i].1.a.unit != unit or ends.has((rows[i].0, rows[i].1.a)))
+        and (rows[i].1.b.unit != unit or ends.has((rows[i].0, rows[i].1.b)))
+    }
+
     if strand.a.unit == unit { ends.push((id, strand.a)) }
     if strand.b.unit == unit { ends.push((id, strand.b)) }
   }

@@ -8,8 +8,17 @@ import ./fields { Label, Loss, Remark }
 import ./paging { Listing, Wanted }
 import ./refusals
 import ./state { database, End, State, Strand }
+import ./wiring
 
 pub fn connect(edit state: State, id: Label, take strand: Strand) {
+  // A strand is never refused without a reason.
+  claim succeeds
+    == ((old state).strands.row(id) is none
+      and not wiring.same_port(old strand.a, old strand.b)
+      and wiring.is_open_to(old state, old strand.a)
+      and wiring.is_open_to(old state, old strand.b))
+  claim if succeeds { state.strands.row(id) == old strand }
+
   if state.strands.has(id) { fail refusals.id_taken(id) }
   check_ends(state, id, strand)
   state.strands.insert(id, strand)
