@@ -59,6 +59,12 @@ pub fn Model.accepts(self, port: Str, connector: Label) -> Bool {
 pub data Feed { from: Label, loss_cdb: Loss }
 
 pub fn Model.feed(self, port: Label) -> Feed? {
+  claim if result is some(Feed { from, loss_cdb }) {
+    any path in @paths { path.exit_for(from) == port and path.loss_cdb == loss_cdb }
+  } else {
+    every path in @paths { path.to != port and not (path.two_way and path.from == port) }
+  }
+
   for path in @paths {
     if path.to == port { return Feed { from: path.from, loss_cdb: path.loss_cdb } }
     if path.two_way and path.from == port { return Feed { from: path.to, loss_cdb: path.loss_cdb } }

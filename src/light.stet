@@ -3,6 +3,7 @@ import json { Json }
 import ./equipment { Model }
 import ./fields { Label, Loss }
 import ./state { End, Household, State, Strand }
+import ./true_trace
 
 // A port of an installed unit.
 pub data Place { unit: Label, port: Label }
@@ -23,6 +24,10 @@ pub data Trace { status: Status, loss_cdb: Int?, ends_at: Place, steps: List<Ste
 pub Trace is Json { writes_null = true }
 
 pub fn trace_household(state: State, household: Household) -> Trace {
+  claim any port: Label {
+    true_trace.is_true(state, Place { unit: household.unit, port }, result)
+  }
+
   ports = installed_model(state, household.unit).ports.keys()
   [port] = ports else panic("a terminal has one port")
   trace(state, Place { unit: household.unit, port })
@@ -30,8 +35,20 @@ pub fn trace_household(state: State, household: Household) -> Trace {
 
 // Finds where the light that would enter a unit at `start` comes from.
 pub fn trace(state: State, start: Place) -> Trace {
+  claim true_trace.is_true(state, start, result)
+
+  // A path never looks better than its worst part.
+  claim if result.loss_cdb is some(loss) {
+    every step in result.steps { 0 <= step.loss_cdb <= loss }
+  }
+
   var steps = List<Step>(), entered = Set<Place>(), at = start
   loop {
+    invariant steps.size % 2 == 0 and true_trace.leads_back(state, start, steps, at)
+    invariant every place in entered {
+      any step in steps { step.to == place }
+    }
+
     if entered.has(at) {
       return Trace { status: :looped, loss_cdb: none, ends_at: at, steps }
     }
@@ -62,6 +79,12 @@ fn installed_model(state: State, unit: Label) -> Frozen<Model> {
 fn place_of(end: End) -> Place { Place { unit: end.unit, port: end.port } }
 
 fn strand_into(state: State, to: Place) -> Step? {
+  claim if result is some(step) {
+    step.to == to and true_trace.is_along_strand(state, step)
+  } else {
+    true_trace.is_unplugged(state, to)
+  }
+
   (id, strand) = try state.strand_in(to.unit, to.port)
   from = if place_of(strand.a) == to { place_of(strand.b) } else { place_of(strand.a) }
   Step { from, to, strand: id, loss_cdb: strand.loss_cdb }

@@ -1,0 +1,74 @@
+// What makes a trace true, in terms of the stored rows alone. light.stet's claims use this.
+import ./equipment { Model }
+import ./fields { Label }
+import ./light { Place, Step, Trace }
+import ./state { End, State }
+
+spec fn model_at(state: State, place: Place) -> Frozen<Model>? {
+  if state.units.row(place.unit) is some(unit) { state.models.row(unit.model) } else { none }
+}
+
+spec fn is_at(end: End, place: Place) -> Bool { end.unit == place.unit and end.port == place.port }
+
+// The step goes from one end of a recorded strand to the other, and has that strand's loss.
+pub spec fn is_along_strand(state: State, step: Step) -> Bool {
+  step.strand is some(id)
+    and state.strands.row(id) is some(strand)
+    and step.loss_cdb == strand.loss_cdb
+    and ((is_at(strand.a, step.from) and is_at(strand.b, step.to))
+      or (is_at(strand.b, step.from) and is_at(strand.a, step.to)))
+}
+
+// The step takes one of its unit's inner paths, in a way that light can, and has that path's loss.
+pub spec fn is_inside_unit(state: State, step: Step) -> Bool {
+  step.strand is none
+    and step.from.unit == step.to.unit
+    and model_at(state, step.to) is some(model)
+    and any path in model.paths {
+      step.loss_cdb == path.loss_cdb
+        and ((path.from == step.from.port and path.to == step.to.port)
+          or (path.two_way and path.to == step.from.port and path.from == step.to.port))
+    }
+}
+
+// Strands and inner paths take turns, with no gap, from `start` back to `end`.
+pub spec fn leads_back(state: State, start: Place, steps: [Step], end: Place) -> Bool {
+  end == (if steps.is_empty() { start } else { steps[steps.size - 1].from })
+    and every i in 0..steps.size {
+      steps[i].to == (if i == 0 { start } else { steps[i - 1].from })
+        and if i % 2 == 0 {
+          is_along_strand(state, steps[i])
+        } else {
+          is_inside_unit(state, steps[i])
+        }
+    }
+}
+
+pub spec fn is_unplugged(state: State, place: Place) -> Bool {
+  every id: Label {
+    if state.strands.row(id) is some(strand) {
+      not is_at(strand.a, place) and not is_at(strand.b, place)
+    }
+  }
+}
+
+spec fn is_dead_end(state: State, place: Place) -> Bool {
+  model_at(state, place) is some(model)
+    and model.role is not :source
+    and every path in model.paths {
+      path.to != place.port and not (path.two_way and path.from == place.port)
+    }
+}
+
+pub spec fn is_true(state: State, start: Place, trace: Trace) -> Bool {
+  Trace { status, loss_cdb, ends_at, steps } = trace
+  leads_back(state, start, steps, ends_at) and match status {
+    :lit => model_at(state, ends_at) is some(model)
+      and model.role is :source
+      and loss_cdb is some(loss)
+      and loss == steps.sum(step => step.loss_cdb)
+    :unplugged => loss_cdb is none and steps.size % 2 == 0 and is_unplugged(state, ends_at)
+    :dead_end => loss_cdb is none and steps.size % 2 == 1 and is_dead_end(state, ends_at)
+    :looped => loss_cdb is none and any step in steps { step.to == ends_at }
+  }
+}
