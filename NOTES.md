@@ -20,3 +20,28 @@
 5. A cut's list has every household that would lose its light, and nobody else.
 6. A replacement that's said to fit leaves no household in the dark.
 7. Only staff see or change the records, and only an engineer or an admin changes a model.
+
+## Other rules
+- Staff choose each record's id, and it can't be changed. An id, a port's name or a connector kind
+  is 1 to 64 of `a-z 0-9 . _ -`, and begins with a letter or a digit.
+- A household's name has up to 200 characters, and other free text up to 1,000, in any script.
+- A model has up to 2,048 ports, each of which accepts up to 16 connector kinds.
+- One part loses from 0 to 100 dB, so there are no amplifiers. A strand's loss includes its
+  connectors, and no loss depends on the wavelength or the direction.
+- A source sends light out of every port. A terminal has exactly one port. Neither has inner paths.
+- Light takes one inner path each time that it crosses a unit, so paths don't chain. A port that
+  light leaves by, which includes both ports of a two-way path, is in only one path.
+- A strand has no direction, and may join two ports of one unit. Wiring that leads nowhere or in a
+  circle is recorded as it is, and the trace reports it.
+- An edit of a model applies to all of its units at once. It can't stop a port from accepting a
+  connector that's in it, or change the role of a model that has units. It may change or remove any
+  inner path, even if a household then traces as dark.
+- If two people edit one record, the later edit wins.
+- A model can't be deleted while it has units, nor a unit while it has strands or households.
+- Several households may share one terminal.
+- A cut doesn't list a household that's dark already. A unit that fails cuts all of its strands. An
+  unknown id is refused.
+- In a replacement, a port that isn't renamed keeps its name, and only ports that hold a strand
+  matter. A two-way path between two of those has to stay two-way.
+- Only the operator adds an admin, by starting the server with a new `ADMIN_NAME`, and no admin can
+  remove another. To change someone's job or forgotten password, an admin removes and adds them.

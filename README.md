@@ -1,7 +1,106 @@
 # Fiber Equipment Catalog
 
-An HTTP service in which a broadband cooperative describes its fiber equipment, records what's
-installed, and traces each household's light back to its source.
+An HTTP service for a broadband cooperative. Engineers describe each model of equipment by its
+ports and inner paths, and technicians record the installed units and the strands between them. The
+service traces each household's light back to its source, totals the loss, lists who a cut would
+affect, and checks whether another model could replace a unit.
+
+## Running it
 
     stet build
     ADMIN_NAME=admin ADMIN_PASSWORD='a long password' tmp/main
+
+It listens on `HOST` and `PORT` (127.0.0.1:8080), and keeps its data in the folder `DATA` (data/).
+The two `ADMIN_` settings add an admin, and are only needed once. To serve other machines, put it
+behind a proxy that does TLS, and set `STET_BEHIND_PROXY=1`.
+
+## An example
+
+Every loss is a whole number of hundredths of a decibel, so `"loss_cdb": 350` is 3.50 dB.
+
+```sh
+token=$(curl -s 127.0.0.1:8080/login --json '{"name":"admin","password":"a long password"}' |
+  sed 's/.*"token":"\([^"]*\)".*/\1/')
+api() { path=$1; shift; curl -s -H "Authorization: Bearer $token" "127.0.0.1:8080$path" "$@"; echo; }
+
+api /models --json '{"id":"olt","role":"source","ports":{"pon":{"accepts":["sc-upc"]}}}'
+api /models --json '{"id":"ont","role":"terminal","ports":{"pon":{"accepts":["sc-apc"]}}}'
+api /models --json '{"id":"1x2","role":"passive",
+  "ports":{"in":{"accepts":["splice"]},"out1":{"accepts":["sc-apc"]},"out2":{"accepts":["sc-apc"]}},
+  "paths":[{"from":"in","to":"out1","loss_cdb":350},{"from":"in","to":"out2","loss_cdb":360}]}'
+api /models --json '{"id":"pigtail","role":"passive",
+  "ports":{"tail":{"accepts":["splice"]},"plug":{"accepts":["sc-apc"]}},
+  "paths":[{"from":"tail","to":"plug","loss_cdb":25,"two_way":true}]}'
+
+api /units --json '{"id":"olt-1","model":"olt","location":"the office"}'
+api /units --json '{"id":"pole-7","model":"1x2"}'
+api /units --json '{"id":"ont-1","model":"ont"}'
+api /households --json '{"id":"gurung","name":"Maya Gurung","contact":"ward 3","unit":"ont-1"}'
+api /strands --json '{"id":"feeder","loss_cdb":215,
+  "a":{"unit":"olt-1","port":"pon","connector":"sc-upc"},
+  "b":{"unit":"pole-7","port":"in","connector":"splice"}}'
+api /strands --json '{"id":"drop-1","loss_cdb":43,
+  "a":{"unit":"pole-7","port":"out1","connector":"sc-apc"},
+  "b":{"unit":"ont-1","port":"pon","connector":"sc-apc"}}'
+
+api /households/gurung/trace                      # lit, with a loss of 43 + 350 + 215 = 608
+api /cut-check --json '{"strands":["feeder"]}'    # Maya Gurung
+api /units/pole-7/replacement-check --json '{"model":"pigtail","ports":{"in":"tail","out1":"plug"}}'
+```
+
+## Routes
+
+An engineer may do all that a technician may, and an admin all that an engineer may.
+
+| Route | Who | Body, or what it gives |
+|-|-|-|
+| `POST /login` | anyone | `name`, `password`. It gives a bearer `token` |
+| `POST /logout`, `POST /password` | technician | The second takes `old_password`, `new_password` |
+| `GET`, `POST /staff`; `DELETE /staff/:id` | admin | `name`, `password`, `job` (`technician` or `engineer`) |
+| `GET /models`, `GET /models/:id` | technician | |
+| `POST /models`; `PUT`, `DELETE /models/:id` | engineer | `id`, `description`, `role`, `ports`, `paths` |
+| `GET`, `POST /units`; `GET`, `PATCH`, `DELETE /units/:id` | technician | `id`, `model`, `location`. A PATCH takes just `location` |
+| `GET`, `POST /strands`; `GET`, `PUT`, `DELETE /strands/:id` | technician | `id`, `a`, `b`, `loss_cdb`, `note` |
+| `GET`, `POST /households`; `GET`, `PUT`, `DELETE /households/:id` | technician | `id`, `name`, `contact`, `unit` |
+| `GET /households/:id/trace` | technician | Gives `status`, `loss_cdb`, `ends_at`, and the `steps` from the household back |
+| `GET /traces` | technician | Gives the same for every household, without the steps |
+| `POST /cut-check` | technician | `strands`, `units`. It gives the `households` that would go dark |
+| `POST /units/:id/replacement-check` | technician | `model`, and `ports` from old names to new. It gives `fits`, `problems`, and the old and new loss of the `paths` in use |
+| `POST /units/:id/replacement` | technician | The same. If the model fits, it swaps it in and moves the strands |
+| `GET /healthz` | anyone | |
+
+- A model's `role` is `source`, `passive` or `terminal`.
+- A trace's `status` is `lit`, or says what's at `ends_at`: `unplugged` (no strand), `dead_end`
+  (no inner path leads there, as in a splitter that's the wrong way round) or `looped`.
+- A replacement's problems are `different_role`, `missing_port`, `wrong_connector`, `shared_port`
+  and `missing_path`.
+- A PUT takes the whole record without its `id`.
+- A list gives `items` and `next`, and takes `?limit=` (up to 200) and `?from=` with the last `next`.
+- A refusal is `{"error": code, "message": …}`.
+- To retry a write safely, send the same `idempotency-key` header each time.
+
+NOTES.md has the finer rules.
+
+## What's proved, and what isn't
+
+These are proved, assuming that the store's library works as documented:
+- No change that any route makes can put two strands in one port, or leave a strand in a port that
+  doesn't exist or doesn't accept its connector. So no edit of a model removes a port in use.
+- A new strand with a new id is accepted whenever its ends are in two free ports that accept them.
+- A trace is an unbroken chain of recorded strands and inner paths, with their recorded losses, from
+  a port of the household's unit. If it's `lit`, it ends at a source and its loss is exactly their
+  sum. Otherwise it has no loss, and the reason that it gives is true of the port where it stops.
+- A replacement that's said to fit gives every strand in the unit a port of its own that accepts it.
+
+These are checked on every change: only an engineer or an admin changes a model, a unit's model is
+in the catalog and keeps its role, and a household's unit is a terminal.
+
+These are only tested:
+- That a cut lists just the right households, and that a replacement leaves nobody dark. Both are
+  compared with a slow, plain network under random work.
+- That a model with two ways into one port is refused. A trace relies on that to miss no source.
+- Who may call each route, and how requests and replies are read and written.
+- That acknowledged work survives a crash or a power loss, and that simultaneous work is safe.
+
+With 100,000 households on four cores, it used 90 MB. A trace took under a millisecond, a cut of
+the whole network 0.5 s, and an edit of the model that every household used 0.4 s.
