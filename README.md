@@ -12,7 +12,7 @@ affect, and checks whether another model could replace a unit.
 
 It listens on `HOST` and `PORT` (127.0.0.1:8080), and keeps its data in the folder `DATA` (data/).
 The two `ADMIN_` settings add an admin, and are only needed once. To serve other machines, put it
-behind a proxy that does TLS, and set `STET_BEHIND_PROXY=1`.
+behind a proxy that does TLS, and set `STET_BEHIND_PROXY=https`.
 
 ## An example
 
