@@ -19,7 +19,16 @@ const port_names: List<Label> = ["p", "q", "r", "s"]
 const roles: List<Role> = [:source, :terminal, :terminal, :passive, :passive, :passive, :passive]
 const unit_count = 14
 
-type Pair { state: State = State {}, network: Network = Network {}, rng: Rng }
+// The last model begins with no units, so it can often be deleted or given another role.
+const model_count = roles.size + 1
+
+type Pair {
+  state: State = State {},
+  network: Network = Network {},
+  rng: Rng,
+  outcomes: Set<(Text, Bool)> = Set(),  // each kind of work, and whether it was accepted
+  longest: Int = 0,                     // the most steps that a lit path has had
+}
 
 fn Pair.label(edit self, prefix: Str, count: Int) -> Label { "{prefix}{@rng.below(count)}" }
 fn Pair.port(edit self) -> Label { port_names[@rng.below(4)] }
@@ -59,6 +68,7 @@ fn Pair.random_model(edit self, role: Role) -> (Model, Design) {
 // Expects the service to accept a change just when the plain network allows it.
 fn Pair.attempt(
   edit self,
+  kind: Str,
   take next: Network,
   is_allowed: Bool,
   change: fn(edit State) fails error.Error,
@@ -67,33 +77,56 @@ fn Pair.attempt(
   change(edit @state) catch _ { is_accepted = false }
   expect is_accepted == (is_allowed and next.is_sound())
   if is_accepted { @network = next }
+  @outcomes.add((kind, is_accepted))
 }
 
-fn Pair.describe(edit self, number: Int) {
+// Now and then it adds a record whose id is taken, or edits one that isn't there.
+fn Pair.chooses_to_add(edit self, is_there: Bool) -> Bool { is_there == (@rng.below(20) == 0) }
+
+fn Pair.describe(edit self, number: Int, is_new: Bool) {
   id: Label = "m{number}"
-  (model, design) = @random_model(roles[number])
+  role = roles.get(number) else Role.all[@rng.below(Role.all.size)]
+  (model, design) = @random_model(role)
   var next = copy @network
   next.designs[id] = design
-  is_new = not @network.designs.has(id)
-  @attempt(next, true, state => {
-    if is_new { models.define(edit state, id, model) } else { models.revise(edit state, id, model) }
-  })
+  if is_new {
+    is_free = not @network.designs.has(id)
+    return @attempt("add a model", next, is_free, state => models.define(edit state, id, model))
+  }
+
+  is_allowed = @network.designs.get(id) is some(was)
+    and (was.role == design.role or not @network.units.any((_, each) => each == id))
+  @attempt("edit a model", next, is_allowed, state => models.revise(edit state, id, model))
+}
+
+fn Pair.redescribe(edit self) {
+  number = @rng.below(model_count)
+  @describe(number, @chooses_to_add(@network.designs.has("m{number}")))
+}
+
+fn Pair.retire(edit self) {
+  id = @label("m", model_count)
+  var next = copy @network
+  was_there = next.designs.swap_remove(id) is not none
+  @attempt("delete a model", next, was_there, state => models.remove(edit state, id))
 }
 
 fn Pair.install(edit self, id: Label, model: Label) {
   var next = copy @network
   next.units[id] = model
-  @attempt(next, not @network.units.has(id), state => units.install(edit state, id, Unit {
-    model,
-    location: "",
-  }))
+  @attempt(
+    "add a unit",
+    next,
+    not @network.units.has(id),
+    state => units.install(edit state, id, Unit { model, location: "" }),
+  )
 }
 
 fn Pair.uninstall(edit self) {
   id = @label("u", unit_count)
   var next = copy @network
   was_there = next.units.swap_remove(id) is not none
-  @attempt(next, was_there, state => units.remove(edit state, id))
+  @attempt("delete a unit", next, was_there, state => units.remove(edit state, id))
 }
 
 // Mostly picks a port that light would leave or enter by, as asked, so that long paths get built.
@@ -114,46 +147,60 @@ fn Pair.random_end(edit self, is_exit: Bool) -> End {
   end
 }
 
-fn Pair.join(edit self) {
-  id = @label("s", 40)
-  a_is_exit = @rng.below(2) == 0
-  (a, b) = (@random_end(a_is_exit), @random_end(not a_is_exit))
-  strand = Strand { a, b, loss_cdb: @rng.below(10_001), note: "" }
-  var next = copy @network
+fn as_fiber(strand: Strand) -> Fiber {
   tips = [strand.a, strand.b].map(end => Tip {
     unit: end.unit,
     port: end.port,
     connector: end.connector,
   })
 
-  next.fibers[id] = Fiber { tips, loss: strand.loss_cdb }
-  is_new = not @network.fibers.has(id)
-  @attempt(next, true, state => {
-    if is_new {
-      strands.connect(edit state, id, strand)
-    } else {
-      strands.correct(edit state, id, strand)
-    }
-  })
+  Fiber { tips, loss: strand.loss_cdb }
+}
+
+fn Pair.join(edit self) {
+  id = @label("s", 40)
+  a_is_exit = @rng.below(2) == 0
+  (a, b) = (@random_end(a_is_exit), @random_end(not a_is_exit))
+  strand = Strand { a, b, loss_cdb: @rng.below(10_001), note: "" }
+  var next = copy @network
+  next.fibers[id] = as_fiber(strand)
+  is_there = @network.fibers.has(id)
+  if @chooses_to_add(is_there) {
+    @attempt("add a strand", next, not is_there, state => strands.connect(edit state, id, strand))
+  } else {
+    @attempt("edit a strand", next, is_there, state => strands.correct(edit state, id, strand))
+  }
 }
 
 fn Pair.unplug(edit self) {
   id = @label("s", 40)
   var next = copy @network
   was_there = next.fibers.swap_remove(id) is not none
-  @attempt(next, was_there, state => strands.remove(edit state, id))
+  @attempt("delete a strand", next, was_there, state => strands.remove(edit state, id))
 }
 
-fn Pair.enroll(edit self) {
+fn Pair.settle(edit self) {
   (id, unit) = (@label("h", 12), @label("u", unit_count))
   var next = copy @network
   next.homes[id] = unit
-  household = Household { name: "Rai", contact: "", unit }
-  @attempt(next, not @network.homes.has(id), state => households.enroll(edit state, id, household))
+  home = Household { name: "Rai", contact: "", unit }
+  is_there = @network.homes.has(id)
+  if @chooses_to_add(is_there) {
+    @attempt("add a home", next, not is_there, state => households.enroll(edit state, id, home))
+  } else {
+    @attempt("move a home", next, is_there, state => households.correct(edit state, id, home))
+  }
+}
+
+fn Pair.leave(edit self) {
+  id = @label("h", 12)
+  var next = copy @network
+  was_there = next.homes.swap_remove(id) is not none
+  @attempt("delete a home", next, was_there, state => households.remove(edit state, id))
 }
 
 fn Pair.swap_unit(edit self) {
-  (unit, model) = (@label("u", unit_count), @label("m", roles.size))
+  (unit, model) = (@label("u", unit_count), @label("m", model_count))
   current = @network.design_of(unit) else return
   var renames = Renames { ports: Map() }, names = Map<Text, Text>(), order = copy port_names
   @rng.shuffle(edit order)
@@ -174,25 +221,41 @@ fn Pair.swap_unit(edit self) {
   }
 
   is_allowed = before.keeps_ways_in(next, unit, names)
-  expect replacements.assess(@state, unit, model, renames).fits == (is_allowed and next.is_sound())
-  @attempt(next, is_allowed, state => {
+  if before.designs.has(model) {
+    expect replacements.assess(@state, unit, model, renames).fits
+      == (is_allowed and next.is_sound())
+  } else {
+    expect replacements.assess(@state, unit, model, renames) fails error.Error { status: 422, .. }
+  }
+
+  @attempt("replace a unit", next, is_allowed, state => {
     _ = replacements.replace_unit(edit state, unit, model, renames)
   })
 
   expect before.darkened_in(@network) == []
 }
 
-// Returns the number of steps in the longest lit path.
-fn Pair.compare_traces(self) -> Int {
+// A row that's lost or left behind might not show in any trace.
+fn Pair.compare_records(self) {
+  expect @state.models.all().to_list().map(((id, model)) => ("{id}", "{model.role.name}"))
+    == @network.designs.map((id, design) => (id, design.role)).sorted()
+  expect @state.units.all().to_list().map(((id, unit)) => ("{id}", "{unit.model}"))
+    == @network.units.map((id, design) => (id, design)).sorted()
+  expect @state.households.all().to_list().map(((id, home)) => ("{id}", "{home.unit}"))
+    == @network.homes.map((id, unit) => (id, unit)).sorted()
+  expect @state.strands.size() == @network.fibers.size
+  for (id, strand) in @state.strands.all().to_list() {
+    expect @network.fibers.get(id) == as_fiber(strand)
+  }
+}
+
+fn Pair.compare_traces(edit self) {
   lit = @network.lit_homes()
-  var longest = 0
   for (id, household) in @state.households.all().to_list() {
     found = light.trace_household(@state, household)
     expect found.loss_cdb == lit.get(id) and (found.status is :lit) == lit.has(id)
-    if found.status is :lit { longest = max(longest, found.steps.size) }
+    if found.status is :lit { @longest = max(@longest, found.steps.size) }
   }
-
-  longest
 }
 
 // Makes the cut for real in the plain network, and sees who goes dark.
@@ -211,33 +274,40 @@ fn Pair.compare_cut(edit self) {
   expect cuts.affected(@state, cut).map(id => "{id}") == @network.darkened_in(after)
 }
 
-// Returns the number of steps in the longest lit path that there ever was.
-fn work(seed: u64) -> Int {
-  var pair = Pair { rng: random.new(seed) }, longest = 0
-  for number in 0..roles.size { pair.describe(number) }
+fn work(seed: u64) -> Pair {
+  var pair = Pair { rng: random.new(seed) }
+  for number in 0..model_count { pair.describe(number, is_new: true) }
   for number in 0..unit_count { pair.install("u{number}", "m{number % roles.size}") }
-  for round in 0..400 {
-    match pair.rng.below(20) {
-      0 => pair.describe(pair.rng.below(roles.size))
-      1 => pair.install(pair.label("u", unit_count), pair.label("m", roles.size))
-      2 => pair.uninstall()
-      3 => pair.unplug()
-      4..=5 => pair.enroll()
-      6..=8 => pair.swap_unit()
+  for round in 0..500 {
+    match pair.rng.below(25) {
+      0..=1 => pair.redescribe()
+      2 => pair.retire()
+      3 => pair.install(pair.label("u", unit_count), pair.label("m", model_count))
+      4 => pair.uninstall()
+      5 => pair.unplug()
+      6..=9 => pair.settle()
+      10 => pair.leave()
+      11..=13 => pair.swap_unit()
       else => pair.join()
     }
 
     if round % 10 == 0 {
-      longest = max(longest, pair.compare_traces())
+      pair.compare_records()
+      pair.compare_traces()
       pair.compare_cut()
     }
   }
 
-  longest
+  pair
 }
 
 test "the service agrees with the plain network" (seed: u64) { _ = work(seed) }
 
-test "the random work builds long paths, so the comparison means something" {
-  expect List.filled_by(40, seed => work(u64(seed))).count(steps => steps >= 5) >= 5
+test "the random work builds long paths, and has each kind of change accepted and refused" {
+  runs = List.filled_by(40, seed => work(u64(seed)))
+  expect runs.count(run => run.longest >= 5) >= 5
+
+  var outcomes = Set<(Text, Bool)>()
+  for run in runs { outcomes.add_all(run.outcomes) }
+  expect outcomes.size == 2 * 12  // Each of the four tables has three kinds.
 }
