@@ -2,7 +2,7 @@
 import error
 import random { Rng }
 import ./cuts { Cut }
-import ./equipment { InnerPath, Model, Port, Role }
+import ./equipment { Flaw, InnerPath, Model, Port, Role }
 import ./fields { Label }
 import ./fit { Renames }
 import ./households
@@ -27,16 +27,19 @@ type Pair {
   network: Network = Network {},
   rng: Rng,
   outcomes: Set<(Text, Bool)> = Set(),  // each kind of work, and whether it was accepted
+  flaws: Set<Text> = Set(),             // the kinds of flaw that its models had
   longest: Int = 0,                     // the most steps that a lit path has had
 }
 
 fn Pair.label(edit self, prefix: Str, count: Int) -> Label { "{prefix}{@rng.below(count)}" }
 fn Pair.port(edit self) -> Label { port_names[@rng.below(4)] }
 
-fn Pair.random_model(edit self, role: Role) -> (Model, Design) {
+// A careless model may have too many ports for its role, or paths between any ports at all.
+fn Pair.random_model(edit self, role: Role, is_careless: Bool) -> (Model, Design) {
   var names = copy port_names
   @rng.shuffle(edit names)
   if role is :terminal { names = ["p"] } else if @rng.below(4) == 0 { names.truncate(3) }
+  if is_careless and not names.has("q") and @rng.below(2) == 0 { names.push("q") }
 
   var ports = Map<Label, Port>(), design = Design { role: role.name, sockets: [], arcs: [] }
   for name in names {
@@ -56,10 +59,24 @@ fn Pair.random_model(edit self, role: Role) -> (Model, Design) {
   for i in 1..names.size {
     if role is not :passive or (shape >= 2 and i == 2) { continue }
     (from, to) = (names[if shape < 2 { 0 } else { i - 1 }], names[i])
-    loss = @rng.below(10_001)
-    paths.push(InnerPath { from, to, loss_cdb: loss, two_way: shape == 2 })
-    design.arcs.push(Arc { from, to, loss })
-    if shape == 2 { design.arcs.push(Arc { from: to, to: from, loss }) }
+    paths.push(InnerPath { from, to, loss_cdb: @rng.below(10_001), two_way: shape == 2 })
+  }
+
+  if is_careless {
+    paths.truncate(@rng.below(4))
+    for _ in 0..@rng.below(3) {
+      two_way = @rng.below(3) == 0
+      paths.push(InnerPath { from: @port(), to: @port(), loss_cdb: @rng.below(10_001), two_way })
+    }
+
+    @rng.shuffle(edit paths)
+  }
+
+  for path, InnerPath { from, to, loss_cdb, two_way } in paths {
+    design.arcs.push(Arc { from, to, loss: loss_cdb, path })
+    if two_way {
+      design.arcs.push(Arc { from: to, to: from, loss: loss_cdb, path })
+    }
   }
 
   (Model { role, ports, paths }, design)
@@ -83,10 +100,21 @@ fn Pair.attempt(
 // Now and then it adds a record whose id is taken, or edits one that isn't there.
 fn Pair.chooses_to_add(edit self, is_there: Bool) -> Bool { is_there == (@rng.below(20) == 0) }
 
-fn Pair.describe(edit self, number: Int, is_new: Bool) {
+fn flaw_name(flaw: Flaw?) -> Str {
+  found = flaw else return "none"
+  match found {
+    :terminal_ports => "terminal_ports"
+    :paths_not_passive => "paths_not_passive"
+    :unknown_port(_) => "unknown_port"
+    :port_reused(_) => "port_reused"
+  }
+}
+
+fn Pair.describe(edit self, number: Int, is_new: Bool, is_careless: Bool = false) {
   id: Label = "m{number}"
   role = roles.get(number) else Role.all[@rng.below(Role.all.size)]
-  (model, design) = @random_model(role)
+  (model, design) = @random_model(role, is_careless)
+  @flaws.add(flaw_name(model.flaw()))
   var next = copy @network
   next.designs[id] = design
   if is_new {
@@ -101,7 +129,8 @@ fn Pair.describe(edit self, number: Int, is_new: Bool) {
 
 fn Pair.redescribe(edit self) {
   number = @rng.below(model_count)
-  @describe(number, @chooses_to_add(@network.designs.has("m{number}")))
+  is_new = @chooses_to_add(@network.designs.has("m{number}"))
+  @describe(number, is_new, is_careless: @rng.below(2) == 0)
 }
 
 fn Pair.retire(edit self) {
@@ -307,7 +336,12 @@ test "the random work builds long paths, and has each kind of change accepted an
   runs = List.filled_by(40, seed => work(u64(seed)))
   expect runs.count(run => run.longest >= 5) >= 5
 
-  var outcomes = Set<(Text, Bool)>()
-  for run in runs { outcomes.add_all(run.outcomes) }
+  var outcomes = Set<(Text, Bool)>(), flaws = Set<Text>()
+  for run in runs {
+    outcomes.add_all(run.outcomes)
+    flaws.add_all(run.flaws)
+  }
+
+  expect flaws.size == 5
   expect outcomes.size == 2 * 12  // Each of the four tables has three kinds.
 }

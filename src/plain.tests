@@ -1,7 +1,7 @@
 // A slow, obvious network, written from the spec's words. It calls nothing of the service's, and
 // works the other way round: it shines light forward from the sources.
 
-pub data Arc { from: Text, to: Text, loss: Int }
+pub data Arc { from: Text, to: Text, loss: Int, path: Int }  // A two-way path is two arcs.
 pub data Design { role: Text, sockets: List<(Text, Text)>, arcs: List<Arc> }  // (port, connector)
 pub data Tip { unit: Text, port: Text, connector: Text }
 pub data Fiber { tips: List<Tip>, loss: Int }
@@ -11,6 +11,16 @@ pub data Network {
   units: Map<Text, Text> = Map(),  // each unit's design
   fibers: Map<Text, Fiber> = Map(),
   homes: Map<Text, Text> = Map(),  // each home's unit
+}
+
+pub fn Design.is_sound(self) -> Bool {
+  ports = Set.of(@sockets.map(socket => socket.0))
+  (@role != "terminal" or ports.size == 1)
+    and (@role == "passive" or @arcs.is_empty())
+    and @arcs.all(arc => ports.has(arc.from) and ports.has(arc.to) and arc.from != arc.to)
+    and @arcs.all(arc => {
+      @arcs.all(other => other.path == arc.path or (other.from != arc.to and other.to != arc.to))
+    })
 }
 
 pub fn Network.design_of(self, unit: Str) -> Design? { @designs.get(try @units.get(unit)) }
@@ -23,6 +33,7 @@ pub fn Network.is_sound(self) -> Bool {
     and tips.all(
       tip => @design_of(tip.unit) is some(design) and design.sockets.has((tip.port, tip.connector))
     )
+    and @designs.all((_, design) => design.is_sound())
     and @units.all((_, design) => @designs.has(design))
     and @homes.all((_, unit) => @design_of(unit) is some(design) and design.role == "terminal")
 }
