@@ -1,6 +1,7 @@
 // A model of equipment: what it does with light, its ports, and the paths inside it.
 import json { Json }
 import ./fields { Label, Loss, Remark }
+import ./soundness
 
 // A source sends light out of every port, a passive model passes it on, and a terminal is where it
 // reaches a household.
@@ -32,18 +33,33 @@ pub type Flaw = terminal_ports | paths_not_passive | unknown_port(Label) | port_
 // A port that light leaves by may be named only once in all of the paths. That gives every
 // household a single way back.
 pub fn Model.flaw(self) -> Flaw? {
+  claim (result is none) == soundness.is_sound(self)
+
   if @role is :terminal and @ports.size != 1 { return :terminal_ports }
   if @role is not :passive and not @paths.is_empty() { return :paths_not_passive }
 
   var mentions = Map<Text, Int>()
-  for path in @paths {
+  for done, path in @paths {
+    invariant every i in 0..done { @ports.has(@paths[i].from) and @ports.has(@paths[i].to) }
+    invariant every port: Label {
+      (mentions.get(port) else 0) == soundness.mentions_of(@paths[..done], port)
+    }
+
     if not @ports.has(path.from) { return :unknown_port(path.from) }
     if not @ports.has(path.to) { return :unknown_port(path.to) }
     mentions.increment(path.from)
     mentions.increment(path.to)
   }
 
-  for path in @paths {
+  for done, path in @paths {
+    invariant every i in 0..done {
+      @paths[i].from != @paths[i].to
+        and soundness.has_to_itself(@paths, i, @paths[i].to)
+        and (not @paths[i].two_way or soundness.has_to_itself(@paths, i, @paths[i].from))
+    }
+
+    proof soundness.named_once(@paths, done, path.to)
+    proof soundness.named_once(@paths, done, path.from)
     if mentions.get(path.to) != 1 { return :port_reused(path.to) }
     if path.two_way and mentions.get(path.from) != 1 { return :port_reused(path.from) }
   }

@@ -5,6 +5,7 @@ import server/store { Index, InMemory, Table }
 import ./access
 import ./equipment { Model }
 import ./fields { Label, Loss, Name, Remark }
+import ./soundness
 import ./wiring
 
 // An installed piece of equipment.
@@ -62,6 +63,12 @@ pub State is saved_state.Stored {
     by_engineer = models.all_changes(before.models, (_, _, _) => tx.role >= access.engineer_rank)
     tx.guard_rule("only an engineer changes a model", by_engineer)
 
+    are_sound = models.all_changes(before.models, (_, _, model) => {
+      model is not some(new) or new.flaw() is none
+    })
+
+    tx.guard_rule("a model has no flaw", are_sound)
+
     has_model = units.all_new_values(before.units, unit => unit.model, id => models.has(id))
       and models.all_changes(before.models, (id, _, _) => {
         models.has(id) or units.count_by(it => it.model, id) == 0
@@ -98,6 +105,10 @@ pub State is saved_state.Stored {
     tx.guard_rule("a household is served by a terminal", at_terminals)
 
     if not tx.skips_proof {
+      proved require if soundness.all_models_are_sound(before) {
+        soundness.all_models_are_sound(after)
+      }
+
       proved require if wiring.all_ends_fit(before) { wiring.all_ends_fit(after) }
       proved require if wiring.no_port_is_shared(before) { wiring.no_port_is_shared(after) }
     }

@@ -1,6 +1,6 @@
 // These break each rule in `State.rules` on purpose. The routes never do, so nothing else would
 // notice if a rule were weakened.
-import ./equipment { Port, Role }
+import ./equipment { InnerPath, Port, Role }
 
 fn one_port(role: Role, port: Label, connector: Label) -> Frozen<Model> {
   var ports = Map<Label, Port>()
@@ -40,6 +40,24 @@ test "only an engineer changes a model" {
     state => state.models.put("spare", one_port(:source, "pon", "sc")),
     access.technician_rank,
   ) == "only an engineer changes a model"
+}
+
+test "a model has no flaw" {
+  var ports = Map<Label, Port>()
+  for name in ["a", "b", "out"] { ports[name] = Port { accepts: ["sc"] } }
+  (from_a, from_b) = (
+    InnerPath { from: "a", to: "out", loss_cdb: 1 },
+    InnerPath { from: "b", to: "out", loss_cdb: 1 },
+  )
+
+  one_way_in = Frozen.of(Model { role: :passive, ports, paths: [from_a] })
+  expect broken_by(state => state.models.put("spare", one_way_in)) == ""
+
+  rule = "a model has no flaw"
+  two_ways_in = Frozen.of(Model { role: :passive, ports, paths: [from_a, from_b] })
+  expect broken_by(state => state.models.put("spare", two_ways_in)) == rule
+  expect broken_by(state => state.models.put("ont", Frozen.of(Model { role: :terminal, ports })))
+    == rule
 }
 
 test "a unit's model is in the catalog" {

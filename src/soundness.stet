@@ -1,0 +1,42 @@
+// What's true of every saved model. It's written apart from `Model.flaw`, which checks a request.
+import ./equipment { InnerPath, Model }
+import ./fields { Label }
+import ./state { State }
+
+pub spec fn names(path: InnerPath, port: Label) -> Bool { path.from == port or path.to == port }
+
+// No path but the one at `index` names the port.
+pub spec fn has_to_itself(paths: [InnerPath], index: Int, port: Label) -> Bool {
+  every other in 0..paths.size { other == index or not names(paths[other], port) }
+}
+
+pub spec fn is_sound(model: Model) -> Bool {
+  (model.role is not :terminal or model.ports.size == 1)
+    and (model.role is :passive or model.paths.is_empty())
+    and every index, path in model.paths {
+      model.ports.has(path.from)
+        and model.ports.has(path.to)
+        and path.from != path.to
+        and has_to_itself(model.paths, index, path.to)
+        and (not path.two_way or has_to_itself(model.paths, index, path.from))
+    }
+}
+
+pub spec fn all_models_are_sound(state: State) -> Bool {
+  every id: Label {
+    if state.models.row(id) is some(model) { is_sound(model) }
+  }
+}
+
+pub proof fn new_state_has_sound_models() { claim all_models_are_sound(State {}) }
+
+// How often the paths name the port.
+pub spec fn mentions_of(paths: [InnerPath], port: Label) -> Int {
+  paths.count(path => path.from == port) + paths.count(path => path.to == port)
+}
+
+pub proof fn named_once(paths: [InnerPath], index: Int, port: Label) {
+  require 0 <= index < paths.size and names(paths[index], port)
+  claim (mentions_of(paths, port) == 1)
+    == (paths[index].from != paths[index].to and has_to_itself(paths, index, port))
+}
