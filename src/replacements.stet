@@ -8,6 +8,7 @@ import ./fields { Label }
 import ./fit { Renames, Verdict }
 import ./refusals
 import ./state { database, End, State, Strand }
+import ./validity
 import ./wiring
 
 spec fn is_plugged(state: State, end: End) -> Bool {
@@ -18,6 +19,9 @@ spec fn is_plugged(state: State, end: End) -> Bool {
 
 pub fn assess(state: State, unit: Label, model: Label, renames: Renames) -> Verdict {
   claim if succeeds { state.units.row(unit) is not none }
+  claim if succeeds and result.fits {
+    state.models.row(model)?.role == validity.model_of(state, unit)?.role
+  }
 
   // If it fits, each strand in the unit gets a port that accepts it, and no two get the same one.
   claim if succeeds and result.fits {
@@ -58,6 +62,15 @@ pub fn assess(state: State, unit: Label, model: Label, renames: Renames) -> Verd
 pub fn replace_unit(edit state: State, unit: Label, model: Label, renames: Renames) -> Verdict {
   claim if wiring.all_ends_fit(old state) { wiring.all_ends_fit(state) }
   claim if wiring.no_port_is_shared(old state) { wiring.no_port_is_shared(state) }
+  claim if validity.all_households_have_terminals(old state) {
+    validity.all_households_have_terminals(state)
+  }
+
+  claim identical(state, State { ..old state, units: state.units, strands: state.strands })
+  claim state.units.differs_only_at(old state.units, unit)
+  claim if validity.all_households_have_terminals(old state) {
+    validity.is_terminal(state, unit) or state.households.count_by(it => it.unit, unit) == 0
+  }
 
   verdict = assess(state, unit, model, renames)
   if not verdict.fits { fail refusals.does_not_fit() }
@@ -70,6 +83,11 @@ pub fn replace_unit(edit state: State, unit: Label, model: Label, renames: Renam
 
   move_strands(edit state, unit, renames)
   _ = state.units.update(unit, row => { row.model = model })
+  prove if validity.all_households_have_terminals(old state) {
+    validity.all_households_have_terminals(state)
+  }
+
+  proof validity.only_terminals_serve(state, unit)
   verdict
 }
 

@@ -28,8 +28,6 @@ pub spec fn all_models_are_sound(state: State) -> Bool {
   }
 }
 
-pub proof fn new_state_has_sound_models() { claim all_models_are_sound(State {}) }
-
 // How often the paths name the port.
 pub spec fn mentions_of(paths: [InnerPath], port: Label) -> Int {
   paths.count(path => path.from == port) + paths.count(path => path.to == port)

@@ -6,6 +6,7 @@ import ./access
 import ./equipment { Model }
 import ./fields { Label, Loss, Name, Remark }
 import ./soundness
+import ./validity
 import ./wiring
 
 // An installed piece of equipment.
@@ -111,6 +112,14 @@ pub State is saved_state.Stored {
 
       proved require if wiring.all_ends_fit(before) { wiring.all_ends_fit(after) }
       proved require if wiring.no_port_is_shared(before) { wiring.no_port_is_shared(after) }
+      proved require if validity.is_valid(before) { validity.all_units_have_models(after) }
+      proved require if validity.is_valid(before) { validity.all_households_have_terminals(after) }
+
+      // So these guards never turn away a change that a route has accepted.
+      proved require are_sound and has_model
+      proved require if validity.is_valid(before) { ends_fit }
+      proved require if validity.is_valid(before) { keeps_roles }
+      proved require if validity.is_valid(before) { at_terminals }
     }
   }
 }
@@ -137,12 +146,20 @@ pub fn State.ends_at(self, unit: Label) -> List<(Label, End)> {
     }
   }
 
+  claim every (id, end) in result {
+    end.unit == unit and @strands.row(id) is some(strand) and (strand.a == end or strand.b == end)
+  }
+
   var ends = List<(Label, End)>()
   rows = @strands.all_with_key(it => it.unit, unit).to_list()
   for done, (id, strand) in rows {
     invariant every i in 0..done {
       (rows[i].1.a.unit != unit or ends.has((rows[i].0, rows[i].1.a)))
         and (rows[i].1.b.unit != unit or ends.has((rows[i].0, rows[i].1.b)))
+    }
+
+    invariant every (key, end) in ends {
+      end.unit == unit and @strands.row(key) is some(row) and (row.a == end or row.b == end)
     }
 
     if strand.a.unit == unit { ends.push((id, strand.a)) }

@@ -58,7 +58,3 @@ pub spec fn no_port_is_shared(state: State) -> Bool {
     }
   }
 }
-
-pub proof fn new_state_is_well_wired() {
-  claim all_ends_fit(State {}) and no_port_is_shared(State {})
-}
