@@ -8,20 +8,34 @@ import ./fields { Label, Name, Remark }
 import ./paging { Listing, Wanted }
 import ./refusals
 import ./state { database, Household, State }
+import ./validity
 
 pub fn enroll(edit state: State, id: Label, take household: Household) {
+  claim succeeds
+    == ((old state).households.row(id) is none
+      and validity.is_terminal(old state, old household.unit))
+  claim if succeeds { state.households.row(id) == old household }
+
   if state.households.has(id) { fail refusals.id_taken(id) }
   check_terminal(state, household.unit)
   state.households.insert(id, household)
 }
 
 pub fn correct(edit state: State, id: Label, take household: Household) {
+  claim succeeds
+    == ((old state).households.row(id) is not none
+      and validity.is_terminal(old state, old household.unit))
+  claim if succeeds { state.households.row(id) == old household }
+
   if not state.households.has(id) { fail error.not_found() }
   check_terminal(state, household.unit)
   state.households.put(id, household)
 }
 
 pub fn remove(edit state: State, id: Label) {
+  claim succeeds == ((old state).households.row(id) is not none)
+  claim state.households.row(id) is none
+
   if not state.households.has(id) { fail error.not_found() }
   state.households.remove(id)
 }

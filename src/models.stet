@@ -9,10 +9,29 @@ import ./equipment { Model, Role }
 import ./fields { Label }
 import ./paging { Listing, Wanted }
 import ./refusals
+import ./soundness
 import ./state { database, State }
 import ./wiring
 
+spec fn has_units(state: State, id: Label) -> Bool {
+  any unit: Label { state.units.row(unit) is some(row) and row.model == id }
+}
+
+// Each unit of the model could keep its strands under the new description.
+spec fn keeps_ports_in_use(state: State, id: Label, model: Model) -> Bool {
+  every unit: Label {
+    if state.units.row(unit) is some(row) and row.model == id {
+      wiring.takes_ends_at(state, unit, model)
+    }
+  }
+}
+
 pub fn define(edit state: State, id: Label, take model: Model) {
+  claim succeeds == ((old state).models.row(id) is none and soundness.is_sound(old model))
+  claim if succeeds {
+    state.models.row(id) is some(saved) and identical(saved.value, old model)
+  }
+
   if model.flaw() is some(flaw) { fail refusals.flawed_model(flaw) }
   if state.models.has(id) { fail refusals.id_taken(id) }
   state.models.insert(id, Frozen.of(model))
@@ -21,6 +40,16 @@ pub fn define(edit state: State, id: Label, take model: Model) {
 // The new description applies to every unit of the model at once.
 pub fn revise(edit state: State, id: Label, take model: Model) {
   claim if wiring.all_ends_fit(old state) { wiring.all_ends_fit(state) }
+
+  // An edit is never refused without a reason.
+  claim succeeds
+    == ((old state).models.row(id) is some(was)
+      and soundness.is_sound(old model)
+      and (was.role == old model.role or not has_units(old state, id))
+      and keeps_ports_in_use(old state, id, old model))
+  claim if succeeds {
+    state.models.row(id) is some(saved) and identical(saved.value, old model)
+  }
 
   current = error.found(state.models.get(id))
   if model.flaw() is some(flaw) { fail refusals.flawed_model(flaw) }
@@ -36,7 +65,7 @@ pub fn revise(edit state: State, id: Label, take model: Model) {
 }
 
 fn check_ports_in_use(state: State, unit: Label, model: Model) {
-  claim if succeeds { wiring.takes_ends_at(state, unit, model) }
+  claim succeeds == wiring.takes_ends_at(state, unit, model)
 
   ends = state.ends_at(unit)
   if ends.first_where(((_, end)) => not model.accepts(end.port, end.connector))
@@ -46,6 +75,9 @@ fn check_ports_in_use(state: State, unit: Label, model: Model) {
 }
 
 pub fn remove(edit state: State, id: Label) {
+  claim succeeds == ((old state).models.row(id) is not none and not has_units(old state, id))
+  claim if succeeds { state.models.row(id) is none }
+
   if not state.models.has(id) { fail error.not_found() }
   if state.units.count_by(it => it.model, id) > 0 { fail refusals.model_in_use() }
   state.models.remove(id)

@@ -68,9 +68,6 @@ pub fn replace_unit(edit state: State, unit: Label, model: Label, renames: Renam
 
   claim identical(state, State { ..old state, units: state.units, strands: state.strands })
   claim state.units.differs_only_at(old state.units, unit)
-  claim if validity.all_households_have_terminals(old state) {
-    validity.is_terminal(state, unit) or state.households.count_by(it => it.unit, unit) == 0
-  }
 
   verdict = assess(state, unit, model, renames)
   if not verdict.fits { fail refusals.does_not_fit() }
@@ -83,11 +80,6 @@ pub fn replace_unit(edit state: State, unit: Label, model: Label, renames: Renam
 
   move_strands(edit state, unit, renames)
   _ = state.units.update(unit, row => { row.model = model })
-  prove if validity.all_households_have_terminals(old state) {
-    validity.all_households_have_terminals(state)
-  }
-
-  proof validity.only_terminals_serve(state, unit)
   verdict
 }
 

@@ -98,10 +98,7 @@ pub State is saved_state.Stored {
       before.households,
       household => household.unit,
       unit => after.is_terminal(unit),
-    )
-      and units.all_changes(before.units, (id, _, _) => {
-        after.is_terminal(id) or households.count_by(it => it.unit, id) == 0
-      })
+    ) and units.all_changes(before.units, (id, _, _) => after.suits_households(id))
 
     tx.guard_rule("a household is served by a terminal", at_terminals)
 
@@ -131,6 +128,12 @@ fn State.fits(self, end: End) -> Bool {
 fn State.strands_fit(self, unit: Label) -> Bool { @ends_at(unit).all(((_, end)) => @fits(end)) }
 
 fn State.is_terminal(self, unit: Label) -> Bool { @model_of(unit)?.role == :terminal }
+
+fn State.suits_households(self, unit: Label) -> Bool {
+  claim if validity.all_households_have_terminals(self) { result }
+
+  @is_terminal(unit) or @households.count_by(it => it.unit, unit) == 0
+}
 
 // Returns none if there's no such unit.
 pub fn State.model_of(self, unit: Label) -> Frozen<Model>? {

@@ -13,10 +13,7 @@ import ./wiring
 pub fn connect(edit state: State, id: Label, take strand: Strand) {
   // A strand is never refused without a reason.
   claim succeeds
-    == ((old state).strands.row(id) is none
-      and not wiring.same_port(old strand.a, old strand.b)
-      and wiring.is_open_to(old state, old strand.a)
-      and wiring.is_open_to(old state, old strand.b))
+    == ((old state).strands.row(id) is none and wiring.has_room_for(old state, id, old strand))
   claim if succeeds { state.strands.row(id) == old strand }
 
   if state.strands.has(id) { fail refusals.id_taken(id) }
@@ -25,12 +22,19 @@ pub fn connect(edit state: State, id: Label, take strand: Strand) {
 }
 
 pub fn correct(edit state: State, id: Label, take strand: Strand) {
+  claim succeeds
+    == ((old state).strands.row(id) is not none and wiring.has_room_for(old state, id, old strand))
+  claim if succeeds { state.strands.row(id) == old strand }
+
   if not state.strands.has(id) { fail error.not_found() }
   check_ends(state, id, strand)
   state.strands.put(id, strand)
 }
 
 pub fn remove(edit state: State, id: Label) {
+  claim succeeds == ((old state).strands.row(id) is not none)
+  claim state.strands.row(id) is none
+
   if not state.strands.has(id) { fail error.not_found() }
   state.strands.remove(id)
 }

@@ -9,14 +9,31 @@ import ./fields { Label, Remark }
 import ./paging { Listing, Wanted }
 import ./refusals
 import ./state { database, State, Unit }
+import ./wiring
 
 pub fn install(edit state: State, id: Label, take unit: Unit) {
+  claim succeeds
+    == ((old state).units.row(id) is none and (old state).models.row(old unit.model) is not none)
+  claim if succeeds { state.units.row(id) == old unit }
+
   if state.units.has(id) { fail refusals.id_taken(id) }
   if not state.models.has(unit.model) { fail refusals.unknown_model(unit.model) }
   state.units.insert(id, unit)
 }
 
+spec fn has_households(state: State, id: Label) -> Bool {
+  any household: Label {
+    state.households.row(household) is some(row) and row.unit == id
+  }
+}
+
 pub fn remove(edit state: State, id: Label) {
+  claim succeeds
+    == ((old state).units.row(id) is not none
+      and not wiring.has_strands(old state, id)
+      and not has_households(old state, id))
+  claim if succeeds { state.units.row(id) is none }
+
   if not state.units.has(id) { fail error.not_found() }
   if state.strands.count_by(it => it.unit, id) > 0 { fail refusals.unit_has_strands() }
   if state.households.count_by(it => it.unit, id) > 0 { fail refusals.unit_has_households() }

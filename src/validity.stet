@@ -35,9 +35,3 @@ pub spec fn is_valid(state: State) -> Bool {
 }
 
 pub proof fn new_state_is_valid() { claim is_valid(State {}) }
-
-pub proof fn only_terminals_serve(state: State, unit: Label) {
-  claim if all_households_have_terminals(state) {
-    is_terminal(state, unit) or state.households.count_by(it => it.unit, unit) == 0
-  }
-}

@@ -40,10 +40,22 @@ pub spec fn holds_port_of(strand: Strand, end: End) -> Bool {
   same_port(strand.a, end) or same_port(strand.b, end)
 }
 
-// The end's port accepts it, and is free.
-pub spec fn is_open_to(state: State, end: End) -> Bool {
+// The end's port accepts it, and holds no strand but the one with this id.
+pub spec fn is_open_to(state: State, own_id: Label, end: End) -> Bool {
   is_in_accepting_port(state, end) and every id: Label {
-    if state.strands.row(id) is some(strand) { not holds_port_of(strand, end) }
+    if id != own_id and state.strands.row(id) is some(strand) { not holds_port_of(strand, end) }
+  }
+}
+
+pub spec fn has_room_for(state: State, id: Label, strand: Strand) -> Bool {
+  not same_port(strand.a, strand.b)
+    and is_open_to(state, id, strand.a)
+    and is_open_to(state, id, strand.b)
+}
+
+pub spec fn has_strands(state: State, unit: Label) -> Bool {
+  any id: Label {
+    state.strands.row(id) is some(strand) and (strand.a.unit == unit or strand.b.unit == unit)
   }
 }
 
