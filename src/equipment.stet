@@ -81,6 +81,14 @@ pub fn Model.feed(self, port: Label) -> Feed? {
     every path in @paths { path.to != port and not (path.two_way and path.from == port) }
   }
 
+  // In a sound model, it's the only way in.
+  claim if soundness.is_sound(self) {
+    every from: Label, loss_cdb: Loss {
+      soundness.carries(self, from, port, loss_cdb) == (result == Feed { from, loss_cdb })
+    }
+  }
+
+  proof soundness.one_way_in(self, port)
   for path in @paths {
     if path.to == port { return Feed { from: path.from, loss_cdb: path.loss_cdb } }
     if path.two_way and path.from == port { return Feed { from: path.to, loss_cdb: path.loss_cdb } }

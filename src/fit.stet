@@ -2,13 +2,18 @@
 import json { Json }
 import ./equipment { Model }
 import ./fields { Label, Loss }
+import ./soundness { carries, is_sound }
 import ./state { End }
 import ./wiring
 
 // What the new model calls each of the current one's ports. A port that's left out keeps its name.
 pub data Renames { ports: Map<Label, Label> }
 
-pub fn Renames.of(self, port: Label) -> Label { @ports.get(port) else port }
+pub fn Renames.of(self, port: Label) -> Label {
+  claim result == if @ports.has(port) { @ports[port] } else { port }
+
+  @ports.get(port) else port
+}
 
 // These name ports as the current model does.
 pub type Problem =
@@ -49,12 +54,48 @@ spec fn keeps_light(
   }
 }
 
+// The same, in terms of the models' paths and not of the code that searches them.
+pub spec fn keeps_paths_to(
+  current: Model,
+  new: Model,
+  ends: [End],
+  renames: Renames,
+  to: Label,
+) -> Bool {
+  every from: Label, loss: Loss {
+    if ends.any(end => end.port == from) and carries(current, from, to, loss) {
+      any new_loss: Loss { carries(new, renames.of(from), renames.of(to), new_loss) }
+    }
+  }
+}
+
+proof fn feeds_are_all_paths(current: Model, new: Model, ends: [End], renames: Renames, to: Label) {
+  about keeps_paths_to(current, new, ends, renames, to)
+  claim if is_sound(current) and is_sound(new) {
+    keeps_light(current, new, ends, renames, to) == keeps_paths_to(current, new, ends, renames, to)
+  }
+
+  if is_sound(current) and is_sound(new) {
+    if current.feed(to) is some(feed) { prove carries(current, feed.from, to, feed.loss_cdb) }
+    if new.feed(renames.of(to)) is some(feed) {
+      prove carries(new, feed.from, renames.of(to), feed.loss_cdb)
+    }
+  }
+}
+
 // Only the ports that hold one of `ends` matter, so a smaller model may fit.
 pub fn judge(current: Model, new: Model, ends: [End], renames: Renames) -> Verdict {
   claim result.fits
     == (new.role == current.role
       and has_ports_for(new, ends, renames)
       and every end in ends { keeps_light(current, new, ends, renames, end.port) })
+
+  claim if is_sound(current) and is_sound(new) {
+    result.fits
+      == (new.role == current.role
+        and has_ports_for(new, ends, renames)
+        and every end in ends { keeps_paths_to(current, new, ends, renames, end.port) })
+  }
 
   var problems = List<Problem>()
   if new.role != current.role { problems.push(:different_role) }

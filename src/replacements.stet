@@ -8,40 +8,23 @@ import ./fields { Label }
 import ./fit { Renames, Verdict }
 import ./refusals
 import ./state { database, End, State, Strand }
+import ./true_verdict { is_plugged }
 import ./validity
 import ./wiring
 
-spec fn is_plugged(state: State, end: End) -> Bool {
-  any id: Label {
-    state.strands.row(id) is some(strand) and (strand.a == end or strand.b == end)
-  }
-}
-
 pub fn assess(state: State, unit: Label, model: Label, renames: Renames) -> Verdict {
-  claim if succeeds { state.units.row(unit) is not none }
-  claim if succeeds and result.fits {
-    state.models.row(model)?.role == validity.model_of(state, unit)?.role
-  }
+  claim succeeds == true_verdict.names_are_known(state, unit, model, renames)
 
   // If it fits, each strand in the unit gets a port that accepts it, and no two get the same one.
   claim if succeeds and result.fits {
-    state.models.row(model) is some(found) and every end: End {
-      if end.unit == unit and is_plugged(state, end) {
-        wiring.takes(found, renames.of(end.port), end.connector)
-      }
-    }
+    state.models.row(model) is some(found)
+      and found.role == validity.model_of(state, unit)?.role
+      and true_verdict.accepts_all(state, unit, found, renames)
+      and true_verdict.keeps_apart(state, unit, renames)
   }
 
-  claim if succeeds and result.fits {
-    every one: End, other: End {
-      if one.unit == unit
-          and other.unit == unit
-          and one.port != other.port
-          and is_plugged(state, one)
-          and is_plugged(state, other) {
-        renames.of(one.port) != renames.of(other.port)
-      }
-    }
+  claim if succeeds and validity.is_valid(state) {
+    result.fits == true_verdict.could_replace(state, unit, model, renames)
   }
 
   current = error.found(state.model_of(unit))
@@ -52,7 +35,17 @@ pub fn assess(state: State, unit: Label, model: Label, renames: Renames) -> Verd
 
   ends = state.ends_at(unit).map(((_, end)) => end)
   prove every end: End {
-    if end.unit == unit and is_plugged(state, end) { ends.has(end) }
+    (end.unit == unit and is_plugged(state, end)) == ends.has(end)
+  }
+
+  prove every port: Label {
+    true_verdict.is_in_use(state, unit, port) == ends.any(end => end.port == port)
+  }
+
+  prove if validity.is_valid(state) {
+    fit.has_ports_for(new, ends, renames)
+      == (true_verdict.accepts_all(state, unit, new, renames)
+        and true_verdict.keeps_apart(state, unit, renames))
   }
 
   fit.judge(current, new, ends, renames)
@@ -60,6 +53,13 @@ pub fn assess(state: State, unit: Label, model: Label, renames: Renames) -> Verd
 
 // The unit keeps its id, its location and its households, and its strands move to the new ports.
 pub fn replace_unit(edit state: State, unit: Label, model: Label, renames: Renames) -> Verdict {
+  // A replacement is made just when the check says that it fits.
+  claim if validity.is_valid(old state) {
+    succeeds
+      == (true_verdict.names_are_known(old state, unit, model, renames)
+        and true_verdict.could_replace(old state, unit, model, renames))
+  }
+
   claim if wiring.all_ends_fit(old state) { wiring.all_ends_fit(state) }
   claim if wiring.no_port_is_shared(old state) { wiring.no_port_is_shared(state) }
   claim if validity.all_households_have_terminals(old state) {

@@ -1,6 +1,6 @@
 // What's true of every saved model. It's written apart from `Model.flaw`, which checks a request.
 import ./equipment { InnerPath, Model }
-import ./fields { Label }
+import ./fields { Label, Loss }
 import ./state { State }
 
 pub spec fn names(path: InnerPath, port: Label) -> Bool { path.from == port or path.to == port }
@@ -25,6 +25,26 @@ pub spec fn is_sound(model: Model) -> Bool {
 pub spec fn all_models_are_sound(state: State) -> Bool {
   every id: Label {
     if state.models.row(id) is some(model) { is_sound(model) }
+  }
+}
+
+// Light that enters the model at `from` leaves at `to`, and loses this much on the way.
+pub spec fn carries(model: Model, from: Label, to: Label, loss: Loss) -> Bool {
+  any path in model.paths {
+    path.loss_cdb == loss
+      and ((path.from == from and path.to == to)
+        or (path.two_way and path.to == from and path.from == to))
+  }
+}
+
+// This is what the rule is for.
+pub proof fn one_way_in(model: Model, to: Label) {
+  claim if is_sound(model) {
+    every from: Label, loss: Loss, other: Label, other_loss: Loss {
+      if carries(model, from, to, loss) and carries(model, other, to, other_loss) {
+        from == other and loss == other_loss
+      }
+    }
   }
 }
 

@@ -153,6 +153,12 @@ pub fn State.ends_at(self, unit: Label) -> List<(Label, End)> {
     end.unit == unit and @strands.row(id) is some(strand) and (strand.a == end or strand.b == end)
   }
 
+  claim if wiring.no_port_is_shared(self) {
+    every i in 0..result.size {
+      every j in 0..i { result[j].1.port != result[i].1.port }
+    }
+  }
+
   var ends = List<(Label, End)>()
   rows = @strands.all_with_key(it => it.unit, unit).to_list()
   for done, (id, strand) in rows {
@@ -163,6 +169,16 @@ pub fn State.ends_at(self, unit: Label) -> List<(Label, End)> {
 
     invariant every (key, end) in ends {
       end.unit == unit and @strands.row(key) is some(row) and (row.a == end or row.b == end)
+    }
+
+    invariant every (key, _) in ends {
+      every i in done..rows.size { rows[i].0 != key }
+    }
+
+    invariant if wiring.no_port_is_shared(self) {
+      every i in 0..ends.size {
+        every j in 0..i { ends[j].1.port != ends[i].1.port }
+      }
     }
 
     if strand.a.unit == unit { ends.push((id, strand.a)) }
