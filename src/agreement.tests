@@ -28,6 +28,7 @@ type Pair {
   rng: Rng,
   outcomes: Set<(Text, Bool)> = Set(),  // each kind of work, and whether it was accepted
   flaws: Set<Text> = Set(),             // the kinds of flaw that its models had
+  reported_losses: Int = 0,             // the losses that replacements have changed
   longest: Int = 0,                     // the most steps that a lit path has had
 }
 
@@ -251,8 +252,13 @@ fn Pair.swap_unit(edit self) {
 
   is_allowed = before.keeps_ways_in(next, unit, names)
   if before.designs.has(model) {
-    expect replacements.assess(@state, unit, model, renames).fits
-      == (is_allowed and next.is_sound())
+    verdict = replacements.assess(@state, unit, model, renames)
+    expect verdict.fits == (is_allowed and next.is_sound())
+    reported = verdict.paths.map(
+      path => ("{path.from}", "{path.to}", Int(path.loss_cdb), Int(path.new_loss_cdb))
+    )
+    expect reported.sorted() == before.changes_in(next, unit, names)
+    if verdict.fits { @reported_losses += reported.count(path => path.2 != path.3) }
   } else {
     expect replacements.assess(@state, unit, model, renames) fails error.Error { status: 422, .. }
   }
@@ -335,6 +341,7 @@ test "the service agrees with the plain network" (seed: u64) { _ = work(seed) }
 test "the random work builds long paths, and has each kind of change accepted and refused" {
   runs = List.filled_by(40, seed => work(u64(seed)))
   expect runs.count(run => run.longest >= 5) >= 5
+  expect runs.count(run => run.reported_losses > 0) >= 5
 
   var outcomes = Set<(Text, Bool)>(), flaws = Set<Text>()
   for run in runs {

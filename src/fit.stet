@@ -83,6 +83,19 @@ proof fn feeds_are_all_paths(current: Model, new: Model, ends: [End], renames: R
   }
 }
 
+// Both models have the path, with these losses, and it begins at a port that's in use.
+pub spec fn is_in_both(
+  current: Model,
+  new: Model,
+  ends: [End],
+  renames: Renames,
+  path: KeptPath,
+) -> Bool {
+  ends.any(end => end.port == path.from)
+    and carries(current, path.from, path.to, path.loss_cdb)
+    and carries(new, renames.of(path.from), renames.of(path.to), path.new_loss_cdb)
+}
+
 // Only the ports that hold one of `ends` matter, so a smaller model may fit.
 pub fn judge(current: Model, new: Model, ends: [End], renames: Renames) -> Verdict {
   claim result.fits
@@ -97,6 +110,13 @@ pub fn judge(current: Model, new: Model, ends: [End], renames: Renames) -> Verdi
         and every end in ends { keeps_paths_to(current, new, ends, renames, end.port) })
   }
 
+  claim if is_sound(current) and is_sound(new) {
+    every path: KeptPath {
+      result.paths.has(path)
+        == (ends.any(end => end.port == path.to) and is_in_both(current, new, ends, renames, path))
+    }
+  }
+
   var problems = List<Problem>()
   if new.role != current.role { problems.push(:different_role) }
   problems.append(port_problems(new, ends, renames))
@@ -108,6 +128,14 @@ pub fn judge(current: Model, new: Model, ends: [End], renames: Renames) -> Verdi
       == (new.role == current.role
         and has_ports_for(new, ends, renames)
         and every i in 0..done { keeps_light(current, new, ends, renames, ends[i].port) })
+
+    invariant if is_sound(current) and is_sound(new) {
+      every path: KeptPath {
+        paths.has(path)
+          == ((any i in 0..done { ends[i].port == path.to })
+            and is_in_both(current, new, ends, renames, path))
+      }
+    }
 
     feed = current.feed(end.port) else continue
     if not in_use.has(feed.from) { continue }

@@ -75,6 +75,27 @@ pub fn Network.darkened_in(self, other: Network) -> List<Text> {
   @lit_homes().keys().filter(home => not still_lit.has(home)).sorted()
 }
 
+// A way through a unit, with its loss before and after a replacement.
+pub type Change = (Text, Text, Int, Int)
+
+// The ways through the unit between two ports in use that `other` has too, where the ports have
+// these new names.
+pub fn Network.changes_in(self, other: Network, unit: Str, names: Map<Text, Text>) -> List<Change> {
+  (was, now) = (@design_of(unit) else return [], other.design_of(unit) else return [])
+  used = @tips().filter(tip => tip.unit == unit).map(tip => tip.port)
+  var changes = List<Change>()
+  for arc in was.arcs.filter(arc => used.has(arc.from) and used.has(arc.to)) {
+    for kept in now.arcs {
+      if kept.from == (names.get(arc.from) else arc.from)
+          and kept.to == (names.get(arc.to) else arc.to) {
+        changes.push((arc.from, arc.to, arc.loss, kept.loss))
+      }
+    }
+  }
+
+  changes.sorted()
+}
+
 // Whether every way through the unit between two ports in use is still there in `other`, where the
 // ports have these new names.
 pub fn Network.keeps_ways_in(self, other: Network, unit: Str, names: Map<Text, Text>) -> Bool {

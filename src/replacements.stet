@@ -25,6 +25,7 @@ pub fn assess(state: State, unit: Label, model: Label, renames: Renames) -> Verd
 
   claim if succeeds and validity.is_valid(state) {
     result.fits == true_verdict.could_replace(state, unit, model, renames)
+      and true_verdict.lists_kept_paths(state, unit, model, renames, result.paths)
   }
 
   current = error.found(state.model_of(unit))
@@ -58,6 +59,10 @@ pub fn replace_unit(edit state: State, unit: Label, model: Label, renames: Renam
     succeeds
       == (true_verdict.names_are_known(old state, unit, model, renames)
         and true_verdict.could_replace(old state, unit, model, renames))
+  }
+
+  claim if succeeds and validity.is_valid(old state) {
+    result.fits and true_verdict.lists_kept_paths(old state, unit, model, renames, result.paths)
   }
 
   claim if wiring.all_ends_fit(old state) { wiring.all_ends_fit(state) }

@@ -1,7 +1,7 @@
 // What makes a replacement check's verdict true, in terms of the stored rows alone.
 import ./equipment { Model }
 import ./fields { Label, Loss }
-import ./fit { Renames }
+import ./fit { KeptPath, Renames }
 import ./soundness { carries }
 import ./state { End, State }
 import ./validity { model_of }
@@ -72,4 +72,32 @@ pub spec fn could_replace(state: State, unit: Label, model: Label, renames: Rena
     and accepts_all(state, unit, new, renames)
     and keeps_apart(state, unit, renames)
     and keeps_paths(state, unit, current, new, renames)
+}
+
+// The path joins two ports in use, and has these losses in the unit's model and in the new one.
+pub spec fn is_kept(
+  state: State,
+  unit: Label,
+  model: Label,
+  renames: Renames,
+  path: KeptPath,
+) -> Bool {
+  model_of(state, unit) is some(current)
+    and state.models.row(model) is some(new)
+    and is_in_use(state, unit, path.from)
+    and is_in_use(state, unit, path.to)
+    and carries(current, path.from, path.to, path.loss_cdb)
+    and carries(new, renames.of(path.from), renames.of(path.to), path.new_loss_cdb)
+}
+
+pub spec fn lists_kept_paths(
+  state: State,
+  unit: Label,
+  model: Label,
+  renames: Renames,
+  paths: [KeptPath],
+) -> Bool {
+  every path: KeptPath {
+    paths.has(path) == is_kept(state, unit, model, renames, path)
+  }
 }
