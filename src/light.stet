@@ -2,8 +2,10 @@
 import json { Json }
 import ./equipment { Model }
 import ./fields { Label, Loss }
+import ./light_paths { brings_light, Chain, lights_unit }
 import ./state { End, Household, State, Strand }
 import ./true_trace
+import ./validity { is_valid }
 
 // A port of an installed unit.
 pub data Place { unit: Label, port: Label }
@@ -28,9 +30,31 @@ pub fn trace_household(state: State, household: Household) -> Trace {
     true_trace.is_true(state, Place { unit: household.unit, port }, result)
   }
 
+  // It misses no source: if any path brings the household light, the trace is that path.
+  claim if is_valid(state) {
+    (result.status is :lit) == light_paths.has_light(state, household.unit) and every chain: Chain {
+      if lights_unit(state, household.unit, chain.steps) { result.steps == chain.steps }
+    }
+  }
+
   ports = installed_model(state, household.unit).ports.keys()
   [port] = ports else panic("a terminal has one port")
-  trace(state, Place { unit: household.unit, port })
+  start = Place { unit: household.unit, port }
+  found = trace(state, start)
+  prove every chain: Chain {
+    if is_valid(state) and lights_unit(state, household.unit, chain.steps) {
+      found.status is :lit and found.steps == chain.steps
+    }
+  } by {
+    light_paths.enters_by_only_port(state, household.unit, port, chain.steps)
+    light_paths.true_trace_finds(state, start, found, chain.steps)
+  }
+
+  prove if found.status is :lit {
+    lights_unit(state, household.unit, Chain { steps: found.steps }.steps)
+  }
+
+  found
 }
 
 // Finds where the light that would enter a unit at `start` comes from.
@@ -46,7 +70,7 @@ pub fn trace(state: State, start: Place) -> Trace {
   loop {
     invariant steps.size % 2 == 0 and true_trace.leads_back(state, start, steps, at)
     invariant every place in entered {
-      any step in steps { step.to == place }
+      any step in steps { step.strand is not none and step.to == place }
     }
 
     if entered.has(at) {

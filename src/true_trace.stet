@@ -65,10 +65,13 @@ pub spec fn is_true(state: State, start: Place, trace: Trace) -> Bool {
   leads_back(state, start, steps, ends_at) and match status {
     :lit => model_at(state, ends_at) is some(model)
       and model.role is :source
+      and steps.size % 2 == 1
       and loss_cdb is some(loss)
       and loss == steps.sum(step => step.loss_cdb)
     :unplugged => loss_cdb is none and steps.size % 2 == 0 and is_unplugged(state, ends_at)
     :dead_end => loss_cdb is none and steps.size % 2 == 1 and is_dead_end(state, ends_at)
-    :looped => loss_cdb is none and any step in steps { step.to == ends_at }
+    :looped => loss_cdb is none
+      and steps.size % 2 == 0
+      and any step in steps { step.strand is not none and step.to == ends_at }
   }
 }
