@@ -21,7 +21,11 @@ pub fn affected(state: State, cut: Cut) -> List<Label> {
     for (id, _) in state.ends_at(unit) { ids.add(id) }
   }
 
-  strands = ids.keys().map(id => state.strands.get(id) else fail refusals.unknown_strand(id))
+  strands = ids.keys()
+  for id in strands {
+    if not state.strands.has(id) { fail refusals.unknown_strand(id) }
+  }
+
   light.households_behind(state, strands)
 }
 

@@ -3,7 +3,8 @@ import json { Json }
 import ./equipment { Model }
 import ./fields { Label, Loss }
 import ./light_paths { brings_light, Chain, lights_unit }
-import ./state { End, Household, State, Strand }
+import ./spread
+import ./state { End, Household, State }
 import ./true_trace
 import ./validity { is_valid }
 
@@ -121,24 +122,147 @@ fn path_into(model: Model, to: Place) -> Step? {
 
 // Returns the ids of the households whose light comes along any of these strands, in order. It
 // works forward from the strands, so it doesn't visit the rest of the network.
-pub fn households_behind(state: State, strands: [Strand]) -> List<Label> {
-  var pending = List<Place>()
-  for strand in strands {
-    for end in [place_of(strand.a), place_of(strand.b)] {
-      if trace(state, end).status is :lit { pending.push(end) }
+pub fn households_behind(state: State, ids: [Label]) -> List<Label> {
+  claim if is_valid(state) {
+    every id: Label {
+      result.has(id)
+        == (state.households.row(id) is some(household) and any place: Place {
+          place.unit == household.unit and spread.is_behind(state, ids, place)
+        })
     }
   }
 
-  var entered = Set<Place>(), found = List<Label>()
-  while pending.pop() is some(at) {
+  var pending = lit_ends(state, ids), entered = Set<Place>(), found = List<Label>()
+  loop {
+    invariant if is_valid(state) {
+      every place: Place {
+        if entered.has(place) or pending.has(place) { spread.is_behind(state, ids, place) }
+      }
+    }
+
+    invariant if is_valid(state) {
+      every place: Place {
+        if spread.is_lit_end(state, ids, place) { entered.has(place) or pending.has(place) }
+      }
+    }
+
+    invariant if is_valid(state) {
+      every from: Place, to: Place {
+        if entered.has(from) and spread.feeds(state, from, to) {
+          entered.has(to) or pending.has(to)
+        }
+      }
+    }
+
+    invariant every id: Label {
+      found.has(id)
+        == (state.households.row(id) is some(household)
+          and any place: Place { place.unit == household.unit and entered.has(place) })
+    }
+
+    at = pending.pop() else break
     if entered.has(at) { continue }  // One of the strands is behind another.
     entered.add(at)
     found.append(state.households.all_with_key(it => it.unit, at.unit).keys())
-    for path in installed_model(state, at.unit).paths {
-      port = path.exit_for(at.port) else continue
-      if strand_into(state, Place { unit: at.unit, port }) is some(step) { pending.push(step.from) }
+    prove every to: Place {
+      if is_valid(state) and spread.feeds(state, at, to) { spread.is_behind(state, ids, to) }
+    } by {
+      spread.stays_behind(state, ids, at, to)
     }
+
+    pending.append(fed_by(state, at))
+  }
+
+  prove every place: Place {
+    if is_valid(state) and spread.is_behind(state, ids, place) { entered.has(place) }
+  } by {
+    spread.misses_nothing(state, ids, entered, place)
   }
 
   found.sorted()
+}
+
+// The ports that these strands bring light to.
+fn lit_ends(state: State, ids: [Label]) -> List<Place> {
+  claim if is_valid(state) {
+    every place: Place { result.has(place) == spread.is_lit_end(state, ids, place) }
+  }
+
+  var ends = List<Place>()
+  for done, id in ids {
+    invariant if is_valid(state) {
+      every place: Place {
+        ends.has(place)
+          == (light_paths.is_lit(state, place)
+            and any i in 0..done { spread.is_end_of(state, ids[i], place) })
+      }
+    }
+
+    strand = state.strands.get(id) else panic("the caller has checked each id")
+    if is_lit(state, place_of(strand.a)) { ends.push(place_of(strand.a)) }
+    if is_lit(state, place_of(strand.b)) { ends.push(place_of(strand.b)) }
+  }
+
+  prove every place: Place {
+    if is_valid(state) { ends.has(place) == spread.is_lit_end(state, ids, place) }
+  } by {
+    spread.lit_end_is_an_end(state, ids, place)
+  }
+
+  ends
+}
+
+fn is_lit(state: State, place: Place) -> Bool {
+  claim if is_valid(state) { result == light_paths.is_lit(state, place) }
+
+  found = trace(state, place)
+  prove every chain: Chain {
+    if is_valid(state) and brings_light(state, place, chain.steps) { found.status is :lit }
+  } by {
+    light_paths.true_trace_finds(state, place, found, chain.steps)
+  }
+
+  prove if found.status is :lit {
+    brings_light(state, place, Chain { steps: found.steps }.steps)
+  }
+
+  found.status is :lit
+}
+
+// The ports that light enters next, after it has entered a unit at `at`.
+fn fed_by(state: State, at: Place) -> List<Place> {
+  claim if is_valid(state) {
+    every to: Place { result.has(to) == spread.feeds(state, at, to) }
+  }
+
+  var fed = List<Place>()
+  model = installed_model(state, at.unit)
+  for done, path in model.paths {
+    invariant if is_valid(state) {
+      every to: Place {
+        fed.has(to) == any i in 0..done { spread.feeds_by(state, at, model.paths[i], to) }
+      }
+    }
+
+    port = path.exit_for(at.port) else continue
+    if far_end(state, Place { unit: at.unit, port }) is some(to) { fed.push(to) }
+  }
+
+  prove every to: Place {
+    if is_valid(state) { fed.has(to) == spread.feeds(state, at, to) }
+  } by {
+    spread.feeds_by_a_path(state, at, model.value, to)
+  }
+
+  fed
+}
+
+fn far_end(state: State, near: Place) -> Place? {
+  claim if is_valid(state) {
+    every far: Place { (result == far) == spread.joins(state, near, far) }
+  }
+
+  step = try strand_into(state, near)
+  prove true_trace.is_along_strand(state, Step { ..step, from: near, to: step.from })
+  step.from
 }

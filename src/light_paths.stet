@@ -20,6 +20,10 @@ pub spec fn brings_light(state: State, to: Place, steps: [Step]) -> Bool {
     and is_source(state, steps[steps.size - 1].from.unit)
 }
 
+pub spec fn is_lit(state: State, place: Place) -> Bool {
+  any chain: Chain { brings_light(state, place, chain.steps) }
+}
+
 pub spec fn lights_unit(state: State, unit: Label, steps: [Step]) -> Bool {
   steps.size > 0 and steps[0].to.unit == unit and brings_light(state, steps[0].to, steps)
 }

@@ -8,7 +8,9 @@ spec fn model_at(state: State, place: Place) -> Frozen<Model>? {
   if state.units.row(place.unit) is some(unit) { state.models.row(unit.model) } else { none }
 }
 
-spec fn is_at(end: End, place: Place) -> Bool { end.unit == place.unit and end.port == place.port }
+pub spec fn is_at(end: End, place: Place) -> Bool {
+  end.unit == place.unit and end.port == place.port
+}
 
 // The step goes from one end of a recorded strand to the other, and has that strand's loss.
 pub spec fn is_along_strand(state: State, step: Step) -> Bool {
