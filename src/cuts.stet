@@ -6,27 +6,64 @@ import server/verbs { Verbs }
 import ./access { Technician }
 import ./fields { Label }
 import ./households { HouseholdRecord }
-import ./light
+import ./light { Place }
 import ./refusals
+import ./spread
 import ./state { database, State }
+import ./true_cut
+import ./validity
 
 // A cable holds many strands, and a fallen pole takes units with it, so a cut can name several.
 pub data Cut is Json { strands: List<Label> = [], units: List<Label> = [] }
 
 // A mistyped id is refused, since an empty list would say that the cut is harmless.
 pub fn affected(state: State, cut: Cut) -> List<Label> {
+  claim succeeds == true_cut.names_are_known(state, cut)
+  claim if succeeds and validity.is_valid(state) {
+    every id: Label {
+      result.has(id)
+        == (state.households.row(id) is some(household)
+          and true_cut.breaks_light_of(state, cut, household.unit))
+    }
+  }
+
+  ids = severed(state, cut)
+  prove every unit: Label {
+    true_cut.breaks_light_of(state, cut, unit)
+      == any place: Place { place.unit == unit and spread.is_behind(state, ids, place) }
+  } by {
+    true_cut.behind_is_broken(state, cut, ids, unit)
+  }
+
+  light.households_behind(state, ids)
+}
+
+fn severed(state: State, cut: Cut) -> List<Label> {
+  claim succeeds == true_cut.names_are_known(state, cut)
+  claim if succeeds {
+    every id: Label { result.has(id) == true_cut.severs(state, cut, id) }
+  }
+
   var ids = Set.of(cut.strands)
-  for unit in Set.of(cut.units) {
+  units = Set.of(cut.units).keys()
+  for done, unit in units {
+    invariant every i in 0..done { state.units.row(units[i]) is not none }
+    invariant every id: Label {
+      ids.has(id)
+        == (cut.strands.has(id)
+          or (state.strands.row(id) is some(strand)
+            and any i in 0..done { strand.a.unit == units[i] or strand.b.unit == units[i] }))
+    }
+
     if not state.units.has(unit) { fail refusals.unknown_unit(unit) }
-    for (id, _) in state.ends_at(unit) { ids.add(id) }
+    ids.extend(state.ends_at(unit).map(((id, _)) => id))
   }
 
-  strands = ids.keys()
-  for id in strands {
-    if not state.strands.has(id) { fail refusals.unknown_strand(id) }
+  if cut.strands.first_where(id => not state.strands.has(id)) is some(id) {
+    fail refusals.unknown_strand(id)
   }
 
-  light.households_behind(state, strands)
+  ids.keys()
 }
 
 pub fn add_routes(edit router: http.Router<Text>) { router.read("POST /cut-check", check_cut) }

@@ -135,3 +135,14 @@ pub proof fn enters_by_only_port(state: State, unit: Label, port: Label, steps: 
 
   prove is_along_strand(state, steps[0])
 }
+
+pub proof fn one_path_to_terminal(state: State, unit: Label, one: [Step], other: [Step]) {
+  require is_valid(state) and validity.is_terminal(state, unit)
+  require lights_unit(state, unit, one) and lights_unit(state, unit, other)
+  claim one == other
+
+  prove is_along_strand(state, one[0])
+
+  enters_by_only_port(state, unit, one[0].to.port, other)
+  one_light_path(state, one[0].to, one, other)
+}
