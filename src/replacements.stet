@@ -6,8 +6,10 @@ import server/verbs { Verbs }
 import ./access { Technician }
 import ./fields { Label }
 import ./fit { Renames, Verdict }
+import ./light_paths { has_light }
 import ./refusals
 import ./state { database, End, State, Strand }
+import ./true_replacement { Swap }
 import ./true_verdict { is_plugged }
 import ./validity
 import ./wiring
@@ -65,6 +67,17 @@ pub fn replace_unit(edit state: State, unit: Label, model: Label, renames: Renam
     result.fits and true_verdict.lists_kept_paths(old state, unit, model, renames, result.paths)
   }
 
+  claim if succeeds {
+    Swap { unit, model, renames, paths: result.paths }.has_outcome(old state, state)
+  }
+
+  // Nobody is left in the dark.
+  claim if validity.is_valid(old state) {
+    every id: Label {
+      if has_light(old state, id) { has_light(state, id) }
+    }
+  }
+
   claim if wiring.all_ends_fit(old state) { wiring.all_ends_fit(state) }
   claim if wiring.no_port_is_shared(old state) { wiring.no_port_is_shared(state) }
   claim if validity.all_households_have_terminals(old state) {
@@ -85,6 +98,15 @@ pub fn replace_unit(edit state: State, unit: Label, model: Label, renames: Renam
 
   move_strands(edit state, unit, renames)
   _ = state.units.update(unit, row => { row.model = model })
+
+  spec swap = Swap { unit, model, renames, paths: verdict.paths }
+  prove swap.has_outcome(old state, state)
+  prove every id: Label {
+    if validity.is_valid(old state) and has_light(old state, id) { has_light(state, id) }
+  } by {
+    true_replacement.keeps_light(old state, swap, state, id)
+  }
+
   verdict
 }
 
