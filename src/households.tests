@@ -1,5 +1,6 @@
-import server/scenarios
-import ./helpers { add_household, refusal, village, with_server }
+import server/scenarios { anonymous }
+import server/two_worlds
+import ./helpers { add_household, hire, log_in, put_strand, refusal, village, with_server }
 
 test "a household is served by a terminal, which neighbors may share" with scenarios {
   with_server(() => {
@@ -27,5 +28,29 @@ test "a terminal stays until its households have moved or left" with scenarios {
     expect admin.delete("/households/home-3").status() == 204
     expect admin.get("/households/home-3").status() == 404
     expect admin.put("/households/home-3", moved).status() == 404
+  })
+}
+
+test "neither a stranger nor someone who has left can tell that a household exists" with scenarios {
+  set_time_limit(5m)
+  two_worlds.run(with_server, worlds => {
+    admin = village()
+    leaver_id = hire(admin, "asha", "engineer")
+    leaver = log_in("asha")
+    expect admin.delete("/staff/{leaver_id}").status() == 204
+
+    secret = `{"id":"gurung","name":"Maya Gurung","contact":"ward 3","unit":"ont-1"}`
+    _ = worlds.secretly(
+      owner: admin,
+      outsiders: [leaver, anonymous()],
+      () => admin.post("/households", secret),
+    )
+
+    // These need well-formed bodies that lead to the household.
+    for outsider in [leaver, anonymous()] {
+      expect outsider.post("/cut-check", `{"strands":["drop-1"]}`).status() == 401
+      expect put_strand(outsider, "drop-1", "ont-1 pon sc-apc", "split-1 out1 sc-apc").status()
+        == 401
+    }
   })
 }

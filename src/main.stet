@@ -20,6 +20,13 @@ import ./traces
 import ./units
 
 fn add_routes(edit router: http.Router<Text>) {
+  // No other route is open to strangers.
+  claim before http.Router.adds(_, route, _) {
+    route.entry is :credential | :staff
+      or route.text == "POST /login"
+      or route.text == "GET /healthz"
+  }
+
   accounts.add_routes(edit router)
   models.add_routes(edit router)
   units.add_routes(edit router)
