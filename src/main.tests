@@ -76,6 +76,36 @@ test "no sequence of requests breaks a rule" (seed: request_search.Seed) with sc
   request_search.run(with_village, seed, set_up_colleagues, requests: 300)
 }
 
+// The claims stop at the functions that handlers call, so this covers the way there and back.
+test "every field that's sent is saved, and read back" with scenarios {
+  with_server(() => {
+    admin = village()
+    ends = `"a":{"unit":"olt-1","port":"pon2","connector":"sc-upc"},`
+      + `"b":{"unit":"ont-4","port":"pon","connector":"sc-apc"},`
+    expect admin.post("/units", `{"id":"ont-4","model":"ont","location":"the school"}`).status()
+      == 201
+    expect admin.get("/units/ont-4").body
+      == `{"id":"ont-4","model":"ont","location":"the school","strands":{}}`
+
+    for (kind, fields, edited) in [
+      ("strands", ends + `"loss_cdb":90,"note":"aerial"}`, ends + `"loss_cdb":95,"note":"buried"}`),
+      (
+        "households",
+        `"name":"Rai","contact":"ward 3","unit":"ont-4"}`,
+        `"name":"Limbu","contact":"ward 5","unit":"ont-1"}`,
+      ),
+    ] {
+      id = `{"id":"a-1",`
+      expect admin.post("/{kind}", id + fields).body == id + fields
+      expect admin.get("/{kind}/a-1").body == id + fields
+      expect admin.put("/{kind}/a-1", "\{" + edited).body == id + edited
+      expect admin.get("/{kind}").json_at("items.0") == id + edited
+      expect admin.delete("/{kind}/a-1").status() == 204
+      expect admin.delete("/{kind}/a-1").status() == 404
+    }
+  })
+}
+
 fn record_work(client: TestClient, job: Int) -> Reply {
   technician = client.with_header("idempotency-key", "job-{job}")
   if job == 0 {
