@@ -123,6 +123,7 @@ fn path_into(model: Model, to: Place) -> Step? {
 // Returns the ids of the households whose light comes along any of these strands, in order. It
 // works forward from the strands, so it doesn't visit the rest of the network.
 pub fn households_behind(state: State, ids: [Label]) -> List<Label> {
+  proved require every id in ids { state.strands.row(id) is not none }
   claim if is_valid(state) {
     every id: Label {
       result.has(id)
@@ -184,6 +185,7 @@ pub fn households_behind(state: State, ids: [Label]) -> List<Label> {
 
 // The ports that these strands bring light to.
 fn lit_ends(state: State, ids: [Label]) -> List<Place> {
+  proved require every id in ids { state.strands.row(id) is not none }
   claim if is_valid(state) {
     every place: Place { result.has(place) == spread.is_lit_end(state, ids, place) }
   }
@@ -198,7 +200,7 @@ fn lit_ends(state: State, ids: [Label]) -> List<Place> {
       }
     }
 
-    strand = state.strands.get(id) else panic("the caller has checked each id")
+    strand = state.strands.get(id) else panic("callers prove that each strand exists")
     if is_lit(state, place_of(strand.a)) { ends.push(place_of(strand.a)) }
     if is_lit(state, place_of(strand.b)) { ends.push(place_of(strand.b)) }
   }

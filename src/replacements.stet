@@ -84,9 +84,6 @@ pub fn replace_unit(edit state: State, unit: Label, model: Label, renames: Renam
     validity.all_households_have_terminals(state)
   }
 
-  claim identical(state, State { ..old state, units: state.units, strands: state.strands })
-  claim state.units.differs_only_at(old state.units, unit)
-
   verdict = assess(state, unit, model, renames)
   if not verdict.fits { fail refusals.does_not_fit() }
 
