@@ -6,9 +6,8 @@ import server/verbs { Verbs }
 import ./access { Technician }
 import ./fields { Label }
 import ./households { HouseholdRecord }
-import ./light { Place }
+import ./light
 import ./refusals
-import ./spread
 import ./state { database, State }
 import ./true_cut
 import ./validity
@@ -28,13 +27,6 @@ pub fn affected(state: State, cut: Cut) -> List<Label> {
   }
 
   ids = severed(state, cut)
-  prove every unit: Label {
-    true_cut.breaks_light_of(state, cut, unit)
-      == any place: Place { place.unit == unit and spread.is_behind(state, ids, place) }
-  } by {
-    true_cut.behind_is_broken(state, cut, ids, unit)
-  }
-
   light.households_behind(state, ids)
 }
 

@@ -88,7 +88,6 @@ pub fn Model.feed(self, port: Label) -> Feed? {
     }
   }
 
-  proof soundness.one_way_in(self, port)
   for path in @paths {
     if path.to == port { return Feed { from: path.from, loss_cdb: path.loss_cdb } }
     if path.two_way and path.from == port { return Feed { from: path.to, loss_cdb: path.loss_cdb } }

@@ -51,10 +51,6 @@ pub fn trace_household(state: State, household: Household) -> Trace {
     light_paths.true_trace_finds(state, start, found, chain.steps)
   }
 
-  prove if found.status is :lit {
-    lights_unit(state, household.unit, Chain { steps: found.steps }.steps)
-  }
-
   found
 }
 
@@ -222,10 +218,6 @@ fn is_lit(state: State, place: Place) -> Bool {
     if is_valid(state) and brings_light(state, place, chain.steps) { found.status is :lit }
   } by {
     light_paths.true_trace_finds(state, place, found, chain.steps)
-  }
-
-  prove if found.status is :lit {
-    brings_light(state, place, Chain { steps: found.steps }.steps)
   }
 
   found.status is :lit

@@ -32,7 +32,7 @@ pub spec fn has_light(state: State, unit: Label) -> Bool {
   any chain: Chain { lights_unit(state, unit, chain.steps) }
 }
 
-pub proof fn one_strand_in(state: State, one: Step, other: Step) {
+proof fn one_strand_in(state: State, one: Step, other: Step) {
   require is_valid(state) and one.to == other.to
   require is_along_strand(state, one) and is_along_strand(state, other)
   claim one == other
@@ -44,8 +44,7 @@ proof fn one_path_in(state: State, one: Step, other: Step) {
   claim one == other
 
   if model_of(state, one.to.unit) is some(model) {
-    prove soundness.carries(model, one.from.port, one.to.port, one.loss_cdb)
-    prove soundness.carries(model, other.from.port, one.to.port, other.loss_cdb)
+    // This is where a trace relies on its models being sound.
     soundness.one_way_in(model, one.to.port)
   }
 }
@@ -66,6 +65,8 @@ proof fn ways_back_agree(
 
   if count > 0 {
     ways_back_agree(state, start, one, end, other, other_end, count - 1)
+
+    // A port has one strand, and one inner path that leads to it.
     if count % 2 == 1 {
       one_strand_in(state, one[count - 1], other[count - 1])
     } else {
@@ -87,10 +88,11 @@ proof fn follows_light(state: State, start: Place, steps: [Step], end: Place, li
   }
 }
 
-pub proof fn one_light_path(state: State, to: Place, one: [Step], other: [Step]) {
+proof fn one_light_path(state: State, to: Place, one: [Step], other: [Step]) {
   require is_valid(state) and brings_light(state, to, one) and brings_light(state, to, other)
   claim one == other
 
+  // Each is the beginning of the other.
   follows_light(state, to, one, one[one.size - 1].from, other)
   follows_light(state, to, other, other[other.size - 1].from, one)
 }

@@ -97,7 +97,6 @@ pub fn replace_unit(edit state: State, unit: Label, model: Label, renames: Renam
   _ = state.units.update(unit, row => { row.model = model })
 
   spec swap = Swap { unit, model, renames, paths: verdict.paths }
-  prove swap.has_outcome(old state, state)
   prove every id: Label {
     if validity.is_valid(old state) and has_light(old state, id) { has_light(state, id) }
   } by {

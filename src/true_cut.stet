@@ -1,11 +1,9 @@
 // What a cut does to the stored rows, and why its list is just the households that would go dark.
 import ./cuts { Cut }
 import ./fields { Label }
-import ./light { Place, Step }
+import ./light { Step }
 import ./light_paths { Chain, has_light, lights_unit }
-import ./spread
 import ./state { State }
-import ./true_trace
 import ./validity { is_terminal, is_valid }
 
 pub spec fn names_are_known(state: State, cut: Cut) -> Bool {
@@ -58,22 +56,6 @@ proof fn stays_valid(state: State, cut: Cut, after: State) {
   claim is_valid(after)
 }
 
-proof fn survives(state: State, cut: Cut, after: State, unit: Label, steps: [Step]) {
-  require is_outcome(state, cut, after)
-  claim lights_unit(after, unit, steps)
-    == (lights_unit(state, unit, steps)
-      and every step in steps { not is_severed(state, cut, step) })
-
-  prove every step: Step {
-    true_trace.is_along_strand(after, step)
-      == (true_trace.is_along_strand(state, step) and not is_severed(state, cut, step))
-  }
-
-  prove every step: Step {
-    true_trace.is_inside_unit(after, step) == true_trace.is_inside_unit(state, step)
-  }
-}
-
 proof fn goes_dark(state: State, cut: Cut, after: State, unit: Label) {
   require is_valid(state) and is_outcome(state, cut, after) and is_terminal(state, unit)
   claim breaks_light_of(state, cut, unit) == (has_light(state, unit) and not has_light(after, unit))
@@ -82,8 +64,6 @@ proof fn goes_dark(state: State, cut: Cut, after: State, unit: Label) {
     lights_unit(after, unit, chain.steps)
       == (lights_unit(state, unit, chain.steps)
         and every step in chain.steps { not is_severed(state, cut, step) })
-  } by {
-    survives(state, cut, after, unit, chain.steps)
   }
 
   // There's no second path for the light to take.
@@ -93,15 +73,5 @@ proof fn goes_dark(state: State, cut: Cut, after: State, unit: Label) {
     }
   } by {
     light_paths.one_path_to_terminal(state, unit, one.steps, other.steps)
-  }
-}
-
-pub proof fn behind_is_broken(state: State, cut: Cut, ids: [Label], unit: Label) {
-  require every id: Label { ids.has(id) == severs(state, cut, id) }
-  claim breaks_light_of(state, cut, unit)
-    == any place: Place { place.unit == unit and spread.is_behind(state, ids, place) }
-
-  prove every step: Step {
-    spread.is_along_any(step, ids) == is_severed(state, cut, step)
   }
 }

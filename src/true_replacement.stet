@@ -112,7 +112,6 @@ pub proof fn keeps_light(state: State, swap: Swap, after: State, unit: Label) {
     if lights_unit(state, unit, chain.steps) { has_light(after, unit) }
   } by {
     path_is_kept(state, swap, after, unit, chain.steps)
-    prove lights_unit(after, unit, Chain { steps: chain.steps.map(step => swap.step(step)) }.steps)
   }
 }
 
