@@ -20,6 +20,8 @@
 5. A cut's list has every household that would lose its light, and nobody else.
 6. A replacement that's said to fit leaves no household in the dark.
 7. Only staff see or change the records, and only an engineer or an admin changes a model.
+8. A saved model has at most one way into each port, so a household has at most one light path.
+9. Every unit's model is in the catalog and keeps its role, and every household's unit is a terminal.
 
 ## Other rules
 - Staff choose each record's id, and it can't be changed. An id, a port's name or a connector kind

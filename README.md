@@ -83,24 +83,54 @@ NOTES.md has the finer rules.
 
 ## What's proved, and what isn't
 
-These are proved, assuming that the store's library works as documented:
-- No change that any route makes can put two strands in one port, or leave a strand in a port that
-  doesn't exist or doesn't accept its connector. So no edit of a model removes a port in use.
-- A new strand with a new id is accepted whenever its ends are in two free ports that accept them.
-- A trace is an unbroken chain of recorded strands and inner paths, with their recorded losses, from
-  a port of the household's unit. If it's `lit`, it ends at a source and its loss is exactly their
-  sum. Otherwise it has no loss, and the reason that it gives is true of the port where it stops.
-- A replacement that's said to fit gives every strand in the unit a port of its own that accepts it.
+These are proved, assuming that the store's library works as documented. The numbers are those of
+the rules in NOTES.md.
 
-These are checked on every change: only an engineer or an admin changes a model, a unit's model is
-in the catalog and keeps its role, and a household's unit is a terminal.
+- **The records (1, 2, 3, 8, 9).** No change that any route makes can put two strands in one port,
+  or leave a strand in a port that doesn't exist or doesn't accept its connector. So no edit of a
+  model removes a port in use. Nor can one save a model with two ways into a port, change the role
+  of a model that has units, or leave a unit without its model or a household without a terminal.
+- **Valid work is accepted.** Adding or deleting a model, a unit, a strand or a household, and
+  editing any of them but a unit, is refused just when it would break one of those rules, when the
+  model's ports or paths don't suit each other or its role, or when the id is taken or unknown.
+  Otherwise the row is saved as it was given, or is gone.
+- **Traces (4).** A trace is an unbroken chain of recorded strands and inner paths, with their
+  recorded losses, from a port of the household's unit. If it's `lit`, it ends at a source and its
+  loss is exactly their sum. Otherwise it has no loss, and the reason that it gives is true of the
+  port where it stops. It misses no source: if any path brings the household light, the trace is
+  `lit` and is that path.
+- **Cuts (5).** A household is listed just when it traces as `lit` today, and wouldn't once the
+  cut's strands, and those of its units, were gone. A cut that names something is refused just when
+  one of its ids is unknown.
+- **Replacements (6).** A model is said to fit just when it has the same role, gives every strand in
+  the unit a port of its own that accepts it, and keeps every inner path between two ports in use.
+  The replacement is made just then, and changes only the unit's model and its strands' ports. The
+  check lists just the paths in use that both models have, with their true old and new losses.
+  Afterward every household that was `lit` still is, along the same strands, and its loss has
+  changed by just what the check listed for the paths that it takes.
+- **Strangers (part of 7).** Every route but `POST /login` and `GET /healthz` needs a sign-in.
+
+Where the proofs stop:
+- The proofs about accepted work, traces, cuts and replacements are of the functions that the
+  handlers call. Reading the request and writing the reply are only tested.
+- They cover the calls that return. That a trace or a cut always finishes, without a panic, is only
+  tested. The store may still refuse a valid change, as when the disk is full.
+- They rely on the records being as the first point says. That's proved of a new server and of every
+  change, but nothing checks the saved data again at startup.
+
+This is checked on every change, and isn't proved: only an engineer or an admin changes a model.
+The rules about the records are checked on every change too, as well as being proved.
 
 These are only tested:
-- That a cut lists just the right households, and that a replacement leaves nobody dark. Both are
-  compared with a slow, plain network under random work.
-- That a model with two ways into one port is refused. A trace relies on that to miss no source.
-- Who may call each route, and how requests and replies are read and written.
+- That a cut lists each household once and in order, that a replacement lists each path once, and
+  which `problems` it gives.
+- Changing a unit's location, and that a change other than a replacement leaves other rows alone.
+- Signing in, which job may call each route, and that outsiders can't tell that a household exists.
 - That acknowledged work survives a crash or a power loss, and that simultaneous work is safe.
+
+In case a claim says the wrong thing, the service is also compared with a slow, plain network. The
+random work adds, edits and deletes every kind of record, draws flawed models, and compares the
+refusals, the rows, the traces, the cuts and a replacement's losses.
 
 With 100,000 households on four cores, it used 90 MB. A trace took under a millisecond, a cut of
 the whole network 0.5 s, and an edit of the model that every household used 0.4 s.
