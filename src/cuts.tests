@@ -1,5 +1,7 @@
+import tasks
 import server/scenarios { TestClient }
 import ./helpers { add_household, refusal, village, with_server }
+import ./trunk
 
 fn who(client: TestClient, cut: Str) -> List<Text> {
   reply = client.post("/cut-check", cut)
@@ -43,4 +45,15 @@ test "a mistyped cut is refused, and isn't called harmless" with scenarios {
     expect refusal(admin.post("/cut-check", `{}`)) == "400 empty_cut"
     expect admin.post("/cut-check", `{"units":["ont-3"],"strand":["feeder"]}`).status() == 400
   })
+}
+
+// A test counts CPU time in steps, so this doesn't depend on the machine. One pass over the trunk
+// takes under 10 ms of them, and a trace from each closure takes over 200 ms.
+fn affected_in_time(state: State, cut: Cut) -> List<Label> {
+  tasks.isolated(limits: tasks.Limits { cpu: :total(50ms) }, () => affected(state, cut))
+}
+
+test "a cut of every closure along a trunk is answered in time" {
+  expect affected_in_time(trunk.build(), Cut { units: trunk.ids("closure") })
+    == trunk.ids("home").sorted()
 }
