@@ -1,7 +1,8 @@
+import random
 import tasks
 import server/scenarios { TestClient }
 import ./helpers { add_household, refusal, village, with_server }
-import ./trunk
+import ./trunk { Head }
 
 fn who(client: TestClient, cut: Str) -> List<Text> {
   reply = client.post("/cut-check", cut)
@@ -54,6 +55,28 @@ fn affected_in_time(state: State, cut: Cut) -> List<Label> {
 }
 
 test "a cut of every closure along a trunk is answered in time" {
-  expect affected_in_time(trunk.build(), Cut { units: trunk.ids("closure") })
+  expect affected_in_time(trunk.build(:source), Cut { units: trunk.ids("closure") })
     == trunk.ids("home").sorted()
+}
+
+type Order = outward | inward | shuffled
+
+test "whatever a cut names, in any order, lit or dark, it costs about one pass over the trunk" {
+  head = each(Head.all)
+  kind = each("closure", "ont", "drop", "fiber-0", "fiber-1")
+  state = trunk.build(head)
+  names_units = kind is "closure" | "ont"
+  var ids = trunk.ids(kind).filter(id => names_units or state.strands.has(id))
+  match each(Order.all) {
+    :outward => {}
+    :inward => ids.reverse()
+    :shuffled => {
+      var rng = random.new(1)
+      rng.shuffle(edit ids)
+    }
+  }
+
+  cut = if names_units { Cut { units: ids } } else { Cut { strands: ids } }
+  carries_light = head is :source and kind != "fiber-1"
+  expect affected_in_time(state, cut) == if carries_light { trunk.ids("home").sorted() } else { [] }
 }

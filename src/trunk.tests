@@ -14,6 +14,9 @@ import ./units
 
 const closure_count = 400
 
+// What feeds the first closure: a source, nothing, or the last closure.
+pub type Head = source | loose | circle
+
 // Returns one id for each closure, such as "home-0", "home-1" and so on.
 pub fn ids(kind: Str) -> List<Label> { List.filled_by(closure_count, n => id(kind, n)) }
 
@@ -42,7 +45,7 @@ fn add_span(edit state: State, from: Label, n: Int) {
   }
 }
 
-pub fn build() -> State {
+pub fn build(head: Head) -> State {
   var state = State {}
   define(edit state, :source, ["out-0", "out-1"])
   define(edit state, :terminal, ["pon"])
@@ -62,6 +65,11 @@ pub fn build() -> State {
   }
 
   install(edit state, "olt", :source)
-  add_span(edit state, "olt", 0)
+  match head {
+    :source => add_span(edit state, "olt", 0)
+    :loose => {}
+    :circle => add_span(edit state, id("closure", closure_count - 1), 0)
+  }
+
   state
 }
