@@ -6,6 +6,7 @@ import ./light_paths { brings_light, Chain, lights_unit }
 import ./spread
 import ./state { End, Household, State }
 import ./true_trace
+import ./upstream
 import ./validity { is_valid }
 
 // A port of an installed unit.
@@ -186,8 +187,9 @@ fn lit_ends(state: State, ids: [Label]) -> List<Place> {
     every place: Place { result.has(place) == spread.is_lit_end(state, ids, place) }
   }
 
-  var ends = List<Place>()
+  var ends = List<Place>(), known = Map<Place, Bool>()
   for done, id in ids {
+    invariant if is_valid(state) { upstream.is_right(state, known) }
     invariant if is_valid(state) {
       every place: Place {
         ends.has(place)
@@ -197,8 +199,8 @@ fn lit_ends(state: State, ids: [Label]) -> List<Place> {
     }
 
     strand = state.strands.get(id) else panic("callers prove that each strand exists")
-    if is_lit(state, place_of(strand.a)) { ends.push(place_of(strand.a)) }
-    if is_lit(state, place_of(strand.b)) { ends.push(place_of(strand.b)) }
+    if is_lit(state, place_of(strand.a), edit known) { ends.push(place_of(strand.a)) }
+    if is_lit(state, place_of(strand.b), edit known) { ends.push(place_of(strand.b)) }
   }
 
   prove every place: Place {
@@ -210,17 +212,91 @@ fn lit_ends(state: State, ids: [Label]) -> List<Place> {
   ends
 }
 
-fn is_lit(state: State, place: Place) -> Bool {
-  claim if is_valid(state) { result == light_paths.is_lit(state, place) }
+// Whether light enters a unit at `start`. A cut's strands share much of their way back, so `known`
+// keeps the answer for each port on the way, and no stretch is walked twice.
+fn is_lit(state: State, start: Place, edit known: Map<Place, Bool>) -> Bool {
+  proved require if is_valid(state) { upstream.is_right(state, known) }
+  claim if is_valid(state) { result == light_paths.is_lit(state, start) }
+  claim if is_valid(state) { upstream.is_right(state, known) }
 
-  found = trace(state, place)
-  prove every chain: Chain {
-    if is_valid(state) and brings_light(state, place, chain.steps) { found.status is :lit }
-  } by {
-    light_paths.true_trace_finds(state, place, found, chain.steps)
+  (answer, way) = walk_back(state, start, known)
+  for place in way {
+    invariant if is_valid(state) { upstream.is_right(state, known) }
+
+    known[place] = answer
   }
 
-  found.status is :lit
+  answer
+}
+
+// Returns whether light enters at `start`, and the ports on the way back that weren't known yet.
+fn walk_back(state: State, start: Place, known: Map<Place, Bool>) -> (Bool, Set<Place>) {
+  claim if is_valid(state) and upstream.is_right(state, known) {
+    every place: Place {
+      if place == start or result.1.has(place) { light_paths.is_lit(state, place) == result.0 }
+    }
+  }
+
+  var way = Set<Place>(), at = start
+  loop {
+    invariant if is_valid(state) {
+      every place: Place {
+        if place == start or way.has(place) {
+          light_paths.is_lit(state, place) == light_paths.is_lit(state, at)
+        }
+      }
+    }
+
+    invariant every place: Place {
+      if way.has(place) {
+        any from: Place {
+          spread.feeds(state, from, place) and (way.has(from) or from == at)
+        }
+      }
+    }
+
+    if known.get(at) is some(answer) { return (answer, way) }
+    if way.has(at) {
+      proof upstream.circle_is_dark(state, way, at)
+      return (false, way)
+    }
+
+    way.add(at)
+    match origin(state, at) {
+      :source => return (true, way)
+      :nowhere => return (false, way)
+      :port(from) => {
+        proof upstream.lit_together(state, from, at)
+        at = from
+      }
+    }
+  }
+}
+
+// Where light would come from: straight from a source, or through the unit before, by this port.
+type Origin = source | port(Place) | nowhere
+
+fn origin(state: State, at: Place) -> Origin {
+  claim match result {
+    :source => light_paths.is_lit(state, at)
+    :port(from) => spread.feeds(state, from, at)
+    :nowhere => not (is_valid(state) and light_paths.is_lit(state, at))
+  }
+
+  along = strand_into(state, at) else return :nowhere
+  model = installed_model(state, along.from.unit)
+  if model.role is :source {
+    prove brings_light(state, at, Chain { steps: [along] }.steps)
+    return :source
+  }
+
+  inside = path_into(model, along.from) else {
+    proof upstream.dead_end_is_dark(state, along)
+    return :nowhere
+  }
+
+  prove spread.is_hop(state, inside.from, inside, along, at)
+  :port(inside.from)
 }
 
 // The ports that light enters next, after it has entered a unit at `at`.

@@ -76,7 +76,7 @@ proof fn ways_back_agree(
 }
 
 // Every way back from a lit port is the beginning of its light's path, since a source has no paths.
-proof fn follows_light(state: State, start: Place, steps: [Step], end: Place, lit: [Step]) {
+pub proof fn follows_light(state: State, start: Place, steps: [Step], end: Place, lit: [Step]) {
   require is_valid(state)
     and leads_back(state, start, steps, end)
     and brings_light(state, start, lit)

@@ -54,7 +54,7 @@ pub spec fn is_unplugged(state: State, place: Place) -> Bool {
   }
 }
 
-spec fn is_dead_end(state: State, place: Place) -> Bool {
+pub spec fn is_dead_end(state: State, place: Place) -> Bool {
   model_at(state, place) is some(model)
     and model.role is not :source
     and every path in model.paths {
