@@ -189,7 +189,6 @@ fn lit_ends(state: State, ids: [Label]) -> List<Place> {
 
   var ends = List<Place>(), known = Map<Place, Bool>()
   for done, id in ids {
-    invariant if is_valid(state) { upstream.is_right(state, known) }
     invariant if is_valid(state) {
       every place: Place {
         ends.has(place)
@@ -220,11 +219,7 @@ fn is_lit(state: State, start: Place, edit known: Map<Place, Bool>) -> Bool {
   claim if is_valid(state) { upstream.is_right(state, known) }
 
   (answer, way) = walk_back(state, start, known)
-  for place in way {
-    invariant if is_valid(state) { upstream.is_right(state, known) }
-
-    known[place] = answer
-  }
+  for place in way { known[place] = answer }
 
   answer
 }
@@ -295,7 +290,6 @@ fn origin(state: State, at: Place) -> Origin {
     return :nowhere
   }
 
-  prove spread.is_hop(state, inside.from, inside, along, at)
   :port(inside.from)
 }
 

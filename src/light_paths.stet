@@ -92,8 +92,10 @@ proof fn one_light_path(state: State, to: Place, one: [Step], other: [Step]) {
   require is_valid(state) and brings_light(state, to, one) and brings_light(state, to, other)
   claim one == other
 
-  // Each is the beginning of the other.
+  // The one is the beginning of the other.
   follows_light(state, to, one, one[one.size - 1].from, other)
+
+  // And the other way round, so they're the same.
   follows_light(state, to, other, other[other.size - 1].from, one)
 }
 

@@ -49,11 +49,16 @@ pub fn build(head: Head) -> State {
   var state = State {}
   define(edit state, :source, ["out-0", "out-1"])
   define(edit state, :terminal, ["pon"])
-  define(edit state, :passive, ["in-0", "out-0", "tap", "in-1", "out-1"], [
-    InnerPath { from: "in-0", to: "out-0", loss_cdb: 1 },
-    InnerPath { from: "in-0", to: "tap", loss_cdb: 1 },
-    InnerPath { from: "in-1", to: "out-1", loss_cdb: 1, two_way: true },
-  ])
+  define(
+    edit state,
+    :passive,
+    ["in-0", "out-0", "tap", "in-1", "out-1"],
+    [
+      InnerPath { from: "in-0", to: "out-0", loss_cdb: 1 },
+      InnerPath { from: "in-0", to: "tap", loss_cdb: 1 },
+      InnerPath { from: "in-1", to: "out-1", loss_cdb: 1, two_way: true },
+    ],
+  )
 
   for n in 0..closure_count {
     (closure, ont) = (id("closure", n), id("ont", n))

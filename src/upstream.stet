@@ -22,8 +22,6 @@ proof fn comes_through(state: State, from: Place, to: Place, steps: [Step]) {
   } by {
     light_paths.follows_light(state, to, [along, inside], from, steps)
   }
-
-  light_paths.lit_on_the_way(state, to, steps, 2)
 }
 
 pub proof fn lit_together(state: State, from: Place, to: Place) {
@@ -34,7 +32,6 @@ pub proof fn lit_together(state: State, from: Place, to: Place) {
     if is_valid(state) and brings_light(state, to, chain.steps) { is_lit(state, from) }
   } by {
     comes_through(state, from, to, chain.steps)
-    prove brings_light(state, from, Chain { steps: chain.steps[2..] }.steps)
   }
 
   prove every chain: Chain, inside: Step, along: Step {
