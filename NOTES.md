@@ -11,6 +11,18 @@
   no loss budget, so a higher loss is reported and isn't refused.
 - **Who uses the service?** One cooperative's staff, since it holds households' names and contacts.
   Nobody can sign themselves up.
+- **How does an admin lose access?** Today they never do: nobody can remove an admin or reset their
+  password, not even the operator. One who leaves can still read and change everything. The
+  alternative is to let the operator add an admin of a higher rank, who may remove the others.
+- **May an edit of a model leave households dark?** The spec protects only ports, so yes, and with
+  no warning. A PUT that leaves out `paths` removes them all, from every unit of that model. The
+  alternative is to refuse to remove a path between two ports in use, as a replacement does, but
+  then a wrong path couldn't be corrected without unplugging it.
+- **Should an edit from an old copy be refused?** Today the later edit wins, and the earlier one is
+  lost with no warning. The alternative is a version on each record, which a PUT has to send back.
+- **May a household's id be in the log?** The log names the record that each edit or delete is
+  about. So an id that's a family's name, like `gurung`, stays there after the household is deleted.
+  The alternative is to log no ids, and lose the trail of who changed what.
 
 ## Rules that must always hold
 1. A port never holds two strands.
@@ -28,6 +40,9 @@
   is 1 to 64 of `a-z 0-9 . _ -`, and begins with a letter or a digit.
 - A household's name has up to 200 characters, and other free text up to 1,000, in any script.
 - A model has up to 2,048 ports, each of which accepts up to 16 connector kinds.
+- A request's body may have 64 KiB, so a cut can name about 970 ids of the longest kind. A
+  replacement may have 400 KB, and a model 4 MB.
+- A list whose `from` isn't a `next` that the service gave may start again at the first page.
 - One part loses from 0 to 100 dB, so there are no amplifiers. A strand's loss includes its
   connectors, and no loss depends on the wavelength or the direction.
 - A source sends light out of every port. A terminal has exactly one port. Neither has inner paths.

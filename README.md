@@ -114,9 +114,11 @@ Where the proofs stop:
 - The proofs about accepted work, traces, cuts and replacements are of the functions that the
   handlers call. Reading the request and writing the reply are only tested.
 - They cover the calls that return. That a trace or a cut always finishes, without a panic, is only
-  tested. The store may still refuse a valid change, as when the disk is full.
+  tested.
 - They rely on the records being as the first point says. That's proved of a new server and of every
   change, but nothing checks the saved data again at startup.
+- A valid request may still be refused, if it's over a limit on size (see NOTES.md), if it takes too
+  long (see the figures below), or if the disk is full.
 
 This is checked on every change, and isn't proved: only an engineer or an admin changes a model.
 The rules about the records are checked on every change too, as well as being proved.
@@ -124,6 +126,7 @@ The rules about the records are checked on every change too, as well as being pr
 These are only tested:
 - That a cut lists each household once and in order, that a replacement lists each path once, and
   which `problems` it gives.
+- That a cut along a trunk costs about one pass over it, however many units or strands it names.
 - Changing a unit's location, and that a change other than a replacement leaves other rows alone.
 - Signing in, which job may call each route, and that outsiders can't tell that a household exists.
 - That acknowledged work survives a crash or a power loss, and that simultaneous work is safe.
@@ -133,4 +136,9 @@ random work adds, edits and deletes every kind of record, draws flawed models, a
 refusals, the rows, the traces, the cuts and a replacement's losses.
 
 With 100,000 households on four cores, it used 90 MB. A trace took under a millisecond, a cut of
-the whole network 0.5 s, and an edit of the model that every household used 0.4 s.
+the whole network 0.5 s, and an edit of the model that every household used 0.4 s. On a trunk of
+288 fibers, a cut that named all 500 of its closures took 1 s.
+
+An edit of a model checks all of its units and their strands, and is refused with `over_cpu` if that
+takes over a second. That happened with 600,000 units of one model, and with 345,000 strands between
+units that had the longest names.
