@@ -1,28 +1,10 @@
 # Notes
 
 ## Open questions
-- **Which connector kinds are compatible?** The spec doesn't say. The engineer lists the kinds that
-  each port accepts, and a strand's end fits if its kind is on that list. Nothing is built in.
-- **May a port be fed from two places,** as in a 2:8 splitter with a standby input? The spec gives
-  each household one source, so no. Describe such a model with the one input that's used.
-- **What does "could replace" mean?** The other model has the same role, every strand has a port of
-  its own that accepts it, and light still passes between those ports wherever it does today. The
-  technician says which ports change names, and the service doesn't search for a way. The spec has
-  no loss budget, so a higher loss is reported and isn't refused.
-- **Who uses the service?** One cooperative's staff, since it holds households' names and contacts.
-  Nobody can sign themselves up.
-- **How does an admin lose access?** Today they never do: nobody can remove an admin or reset their
-  password, not even the operator. One who leaves can still read and change everything. The
-  alternative is to let the operator add an admin of a higher rank, who may remove the others.
-- **May an edit of a model leave households dark?** The spec protects only ports, so yes, and with
-  no warning. A PUT that leaves out `paths` removes them all, from every unit of that model. The
-  alternative is to refuse to remove a path between two ports in use, as a replacement does, but
-  then a wrong path couldn't be corrected without unplugging it.
-- **Should an edit from an old copy be refused?** Today the later edit wins, and the earlier one is
-  lost with no warning. The alternative is a version on each record, which a PUT has to send back.
-- **May a household's id be in the log?** The log names the record that each edit or delete is
-  about. So an id that's a family's name, like `gurung`, stays there after the household is deleted.
-  The alternative is to log no ids, and lose the trail of who changed what.
+- **Should removing an admin also shut out the staff whom they added?** An admin chooses each new
+  person's password, so one who has left could sign in as someone who never changed theirs, or as
+  someone they made up. Today those accounts stay, and README.md has the operator go through them.
+  The alternative is to record who added each person, and remove them too, real staff included.
 
 ## Rules that must always hold
 1. A port never holds two strands.
@@ -34,12 +16,16 @@
 7. Only staff see or change the records, and only an engineer or an admin changes a model.
 8. A saved model has at most one way into each port, so a household has at most one light path.
 9. Every unit's model is in the catalog and keeps its role, and every household's unit is a terminal.
+10. Unless it says `remove_paths=true`, no edit of a model leaves a lit household dark.
+11. A removed admin can't see or change anything, and the last admin can never be removed.
 
 ## Other rules
+- Only one cooperative's staff use the service. Nobody can sign themselves up.
 - Staff choose each record's id, and it can't be changed. An id, a port's name or a connector kind
   is 1 to 64 of `a-z 0-9 . _ -`, and begins with a letter or a digit.
 - A household's name has up to 200 characters, and other free text up to 1,000, in any script.
-- A model has up to 2,048 ports, each of which accepts up to 16 connector kinds.
+- A model has up to 2,048 ports. Each lists the connector kinds that it accepts, up to 16, and a
+  strand's end fits if its kind is on that list. No kinds are built in.
 - A request's body may have 64 KiB, so a cut can name about 970 ids of the longest kind. A
   replacement may have 400 KB, and a model 4 MB.
 - A list whose `from` isn't a `next` that the service gave may start again at the first page.
@@ -48,17 +34,34 @@
 - A source sends light out of every port. A terminal has exactly one port. Neither has inner paths.
 - Light takes one inner path each time that it crosses a unit, so paths don't chain. A port that
   light leaves by, which includes both ports of a two-way path, is in only one path.
+- So a port has one feed. A model with a standby input, such as a 2:8 splitter, is described with
+  the one input that's used.
 - A strand has no direction, and may join two ports of one unit. Wiring that leads nowhere or in a
   circle is recorded as it is, and the trace reports it.
 - An edit of a model applies to all of its units at once. It can't stop a port from accepting a
-  connector that's in it, or change the role of a model that has units. It may change or remove any
-  inner path, even if a household then traces as dark.
-- If two people edit one record, the later edit wins.
+  connector that's in it, or change the role of a model that has units.
+- An inner path is in use if both of its ports hold a strand on some one unit of the model, whether
+  or not light or a household is there. An edit gets 409 `path_in_use` if light could no longer
+  cross such a path in each direction that it can today. The message names the two ports and a unit.
+- `?remove_paths=true` skips that refusal and no other, and every other refusal comes before it.
+  `remove_paths=false` is the same as leaving it out. A value that means neither gets 400, as a
+  malformed body does, before the model is looked up.
+- If two people edit one record, the later edit wins, with no warning.
 - A model can't be deleted while it has units, nor a unit while it has strands or households.
 - Several households may share one terminal.
 - A cut doesn't list a household that's dark already. A unit that fails cuts all of its strands. An
   unknown id is refused.
-- In a replacement, a port that isn't renamed keeps its name, and only ports that hold a strand
-  matter. A two-way path between two of those has to stay two-way.
-- Only the operator adds an admin, by starting the server with a new `ADMIN_NAME`, and no admin can
-  remove another. To change someone's job or forgotten password, an admin removes and adds them.
+- A model could replace a unit if it has the same role, every strand has a port of its own that
+  accepts it, and light still passes between those ports wherever it does today. So a two-way path
+  between two of them has to stay two-way. A higher loss is reported, and isn't refused.
+- In a replacement, the technician says which ports change names, and the service doesn't search for
+  a way. A port that isn't renamed keeps its name.
+- Only the operator adds an admin, by starting the server with a new `ADMIN_NAME`. A name that was
+  used before changes nothing: it doesn't make that admin newer, or bring back one who was removed.
+- An admin may remove any admin who was added before them. Removing oneself or a later admin gets
+  403 `outranked`. In all else admins are alike, and each one's `job` reads `admin`.
+- Admins who were saved before admins could be removed count as added at the same time, before any
+  new one. They can't remove one another.
+- To change the job or forgotten password of other staff, an admin removes and adds them.
+- The log names the record that each edit or delete is about, so a household's id stays there after
+  the household is deleted.
