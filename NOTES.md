@@ -44,8 +44,9 @@
   or not light or a household is there. An edit gets 409 `path_in_use` if light could no longer
   cross such a path in each direction that it can today. The message names the two ports and a unit.
 - `?remove_paths=true` skips that refusal and no other, and every other refusal comes before it.
-  `remove_paths=false` is the same as leaving it out. A value that means neither gets 400, as a
-  malformed body does, before the model is looked up.
+  `remove_paths=false` is the same as leaving it out. `1`, `yes` and `on` also mean true, and `0`,
+  `no` and `off` false. A value that means neither, or an empty one, gets 400 before the model is
+  looked up, as a malformed body does.
 - If two people edit one record, the later edit wins, with no warning.
 - A model can't be deleted while it has units, nor a unit while it has strands or households.
 - Several households may share one terminal.

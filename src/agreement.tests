@@ -125,7 +125,20 @@ fn Pair.describe(edit self, number: Int, is_new: Bool, is_careless: Bool = false
 
   is_allowed = @network.designs.get(id) is some(was)
     and (was.role == design.role or not @network.units.any((_, each) => each == id))
-  @attempt("edit a model", next, is_allowed, state => models.revise(edit state, id, model))
+  keeps_paths =
+    @network.units.all((unit, each) => { each != id or @network.keeps_ways_in(next, unit, Map()) })
+
+  may_remove_paths = @rng.below(2) == 0
+  is_about_paths = is_allowed and next.is_sound() and not keeps_paths
+  before = copy @network
+  @attempt(
+    if is_about_paths { "remove a path in use" } else { "edit a model" },
+    next,
+    is_allowed and (keeps_paths or may_remove_paths),
+    state => models.revise(edit state, id, model, may_remove_paths),
+  )
+
+  expect may_remove_paths or before.darkened_in(@network) == []
 }
 
 fn Pair.redescribe(edit self) {
@@ -350,5 +363,7 @@ test "the random work builds long paths, and has each kind of change accepted an
   }
 
   expect flaws.size == 5
-  expect outcomes.size == 2 * 12  // Each of the four tables has three kinds.
+
+  // Each of the four tables has three kinds, and removing a path in use is one more.
+  expect outcomes.size == 2 * 13
 }

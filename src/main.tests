@@ -38,6 +38,7 @@ fn set_up_colleagues(name: Str) -> Customer {
   model = `"role":"terminal","ports":{"pon":{"accepts":["sc-apc"]}}}`
   expect engineer.post("/models", "\{\"id\":\"{name}\",{model}").status() == 201
   expect engineer.put("/models/{name}", "\{{model}").status() == 200
+  expect engineer.put("/models/{name}?remove_paths=true", "\{{model}").status() == 200
   for unit in [name, "{name}-spare"] {
     expect helpers.install_unit(technician, unit, name).status() == 201
   }

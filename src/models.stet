@@ -8,9 +8,11 @@ import ./access { Engineer, Technician }
 import ./equipment { Model, Role }
 import ./fields { Label }
 import ./paging { Listing, Wanted }
+import ./paths_in_use
 import ./refusals
 import ./soundness
 import ./state { database, State }
+import ./true_edit
 import ./wiring
 
 spec fn has_units(state: State, id: Label) -> Bool {
@@ -38,15 +40,19 @@ pub fn define(edit state: State, id: Label, take model: Model) {
 }
 
 // The new description applies to every unit of the model at once.
-pub fn revise(edit state: State, id: Label, take model: Model) {
+pub fn revise(edit state: State, id: Label, take model: Model, may_remove_paths: Bool) {
   claim if wiring.all_ends_fit(old state) { wiring.all_ends_fit(state) }
 
   // An edit is never refused without a reason.
-  claim succeeds
-    == ((old state).models.row(id) is some(was)
-      and soundness.is_sound(old model)
-      and (was.role == old model.role or not has_units(old state, id))
-      and keeps_ports_in_use(old state, id, old model))
+  claim if may_remove_paths or soundness.all_models_are_sound(old state) {
+    succeeds
+      == ((old state).models.row(id) is some(was)
+        and soundness.is_sound(old model)
+        and (was.role == old model.role or not has_units(old state, id))
+        and keeps_ports_in_use(old state, id, old model)
+        and (may_remove_paths or true_edit.keeps_paths_in_use(old state, id, old model)))
+  }
+
   claim if succeeds {
     state.models.row(id) is some(saved) and identical(saved.value, old model)
   }
@@ -61,6 +67,7 @@ pub fn revise(edit state: State, id: Label, take model: Model) {
     check_ports_in_use(state, unit, model)
   }
 
+  if not may_remove_paths { paths_in_use.check_kept(state, installed, current, model) }
   state.models.put(id, Frozen.of(model))
 }
 
@@ -123,9 +130,17 @@ fn create(engineer: Engineer, request: Request, new: ModelRecord) -> Response {
   })
 }
 
-fn update(engineer: Engineer, request: Request, id: Label, model: Model) -> Response {
+data EditOptions is http.Query { remove_paths: Bool = false }
+
+fn update(
+  engineer: Engineer,
+  request: Request,
+  id: Label,
+  model: Model,
+  options: EditOptions,
+) -> Response {
   database.write(request, engineer.caller, (state, _) => {
-    revise(edit state, id, model)
+    revise(edit state, id, model, may_remove_paths: options.remove_paths)
     http.json_of(200, ModelRecord { id, model: Flat(model) })
   })
 }

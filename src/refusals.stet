@@ -55,6 +55,14 @@ pub fn port_in_use(end: End, strand: Str) -> Error {
   )
 }
 
+pub fn path_in_use(unit: Str, from: Str, to: Str) -> Error {
+  error.with_sentence(
+    error.conflict(code: "path_in_use"),
+    `The path from {from} to {to} has to stay, since both ports hold a strand on unit {unit}. To remove it anyway, add ?remove_paths=true.`,
+    [("unit", unit), ("from", from), ("to", to)],
+  )
+}
+
 pub fn unknown_unit(id: Str) -> Error {
   error.with_sentence(error.new(422, code: "unknown_unit"), `There's no unit {id}.`, [("id", id)])
 }

@@ -48,7 +48,8 @@ test "a trace follows an edit of a model" with scenarios {
     expect ending(admin, "home-2") == "lit olt-1 pon1 730"
 
     // Its light enters at the back, so it needs the path to go both ways.
-    expect admin.put("/models/adapter", adapter.replace("true", "false")).status() == 200
+    one_way = adapter.replace("true", "false")
+    expect admin.put("/models/adapter?remove_paths=true", one_way).status() == 200
     expect ending(admin, "home-2") == "dead_end wall-2 front null"
   })
 }
