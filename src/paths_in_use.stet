@@ -1,23 +1,56 @@
 // Keeps an edit of a model from removing an inner path that has a strand in both of its ports.
 import ./equipment { Model }
-import ./fields { Label }
+import ./fields { Label, Loss }
 import ./refusals
+import ./soundness { carries, is_sound }
 import ./state { State }
+import ./true_edit
+import ./true_verdict { is_in_use }
 
 // Fails if light crosses one of these units in a way that it couldn't under the new description.
 pub fn check_kept(state: State, units: [Label], current: Model, new: Model) {
+  claim if is_sound(current) and is_sound(new) {
+    succeeds == every unit in units { true_edit.keeps_paths_at(state, unit, current, new) }
+  }
+
   lost = lost_ways(current, new)
   if lost.is_empty() { return }  // Most edits keep every path, and needn't visit the units.
 
-  for unit in units { check_unused(state, unit, lost) }
+  for done, unit in units {
+    invariant every i in 0..done { are_unused(state, units[i], lost) }
+
+    check_unused(state, unit, lost)
+  }
 }
 
 // The ways that light can cross a unit. Each port that it leaves by has the one that it enters at.
 type Ways = Map<Label, Label>
 
+spec fn crosses(model: Model, from: Label, to: Label) -> Bool {
+  any loss: Loss { carries(model, from, to, loss) }
+}
+
+spec fn are_unused(state: State, unit: Label, ways: Ways) -> Bool {
+  every from: Label, to: Label {
+    if ways.get(to) == from {
+      not (is_in_use(state, unit, from) and is_in_use(state, unit, to))
+    }
+  }
+}
+
 fn ways_through(model: Model) -> Ways {
+  claim if is_sound(model) {
+    every from: Label, to: Label { (result.get(to) == from) == crosses(model, from, to) }
+  }
+
   var ways = Ways()
-  for path in model.paths {
+  for done, path in model.paths {
+    invariant if is_sound(model) {
+      every from: Label, to: Label {
+        (ways.get(to) == from) == any i in 0..done { model.paths[i].exit_for(from) == to }
+      }
+    }
+
     ways[path.to] = path.from
     if path.two_way { ways[path.from] = path.to }
   }
@@ -26,6 +59,12 @@ fn ways_through(model: Model) -> Ways {
 }
 
 fn lost_ways(current: Model, new: Model) -> Ways {
+  claim if is_sound(current) and is_sound(new) {
+    every from: Label, to: Label {
+      (result.get(to) == from) == (crosses(current, from, to) and not crosses(new, from, to))
+    }
+  }
+
   kept = ways_through(new)
   var lost = ways_through(current)
   lost.retain((to, from) => kept.get(to) != from)
@@ -34,7 +73,18 @@ fn lost_ways(current: Model, new: Model) -> Ways {
 
 // This goes by the unit's strands, since a model may have thousands of paths that it doesn't use.
 fn check_unused(state: State, unit: Label, ways: Ways) {
-  for (_, end) in state.ends_at(unit) {
+  claim succeeds == are_unused(state, unit, ways)
+
+  ends = state.ends_at(unit)
+  prove every port: Label {
+    is_in_use(state, unit, port) == any i in 0..ends.size { ends[i].1.port == port }
+  }
+
+  for done, (_, end) in ends {
+    invariant every i in 0..done {
+      if ways.get(ends[i].1.port) is some(from) { not is_in_use(state, unit, from) }
+    }
+
     if ways.get(end.port) is some(from) and state.strand_in(unit, from) is not none {
       fail refusals.path_in_use(unit, from, end.port)
     }
