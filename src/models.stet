@@ -7,12 +7,14 @@ import server/verbs { Verbs }
 import ./access { Engineer, Technician }
 import ./equipment { Model, Role }
 import ./fields { Label }
+import ./light_paths { has_light }
 import ./paging { Listing, Wanted }
 import ./paths_in_use
 import ./refusals
 import ./soundness
 import ./state { database, State }
 import ./true_edit
+import ./validity
 import ./wiring
 
 spec fn has_units(state: State, id: Label) -> Bool {
@@ -57,6 +59,16 @@ pub fn revise(edit state: State, id: Label, take model: Model, may_remove_paths:
     state.models.row(id) is some(saved) and identical(saved.value, old model)
   }
 
+  claim if fails { identical(state, old state) }
+
+  // Unless the engineer asks to remove paths, nobody is left in the dark.
+  claim identical(state, State { ..old state, models: state.models })
+  claim if not may_remove_paths and validity.is_valid(old state) {
+    every unit: Label {
+      if has_light(old state, unit) { has_light(state, unit) }
+    }
+  }
+
   current = error.found(state.models.get(id))
   if model.flaw() is some(flaw) { fail refusals.flawed_model(flaw) }
   installed = state.units.all_with_key(it => it.model, id).keys()
@@ -69,6 +81,18 @@ pub fn revise(edit state: State, id: Label, take model: Model, may_remove_paths:
 
   if not may_remove_paths { paths_in_use.check_kept(state, installed, current, model) }
   state.models.put(id, Frozen.of(model))
+
+  prove if not may_remove_paths and validity.is_valid(old state) {
+    true_edit.keeps_units_working(old state, state)
+  }
+
+  prove every unit: Label {
+    if not may_remove_paths and validity.is_valid(old state) and has_light(old state, unit) {
+      has_light(state, unit)
+    }
+  } by {
+    true_edit.keeps_light(old state, state, unit)
+  }
 }
 
 fn check_ports_in_use(state: State, unit: Label, model: Model) {
@@ -139,6 +163,8 @@ fn update(
   model: Model,
   options: EditOptions,
 ) -> Response {
+  claim before revise(_, _, _, may_remove_paths) { may_remove_paths == options.remove_paths }
+
   database.write(request, engineer.caller, (state, _) => {
     revise(edit state, id, model, may_remove_paths: options.remove_paths)
     http.json_of(200, ModelRecord { id, model: Flat(model) })
