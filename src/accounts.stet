@@ -60,7 +60,7 @@ fn list(_: Admin, wanted: Wanted) -> Listing<Person> {
 data NewPerson is Json { name: Text, password: Text, job: Job }
 
 fn add(admin: Admin, request: Request, new: NewPerson) -> Response {
-  // An admin can't remove another admin, so a stolen session could otherwise make one for good.
+  // A stolen session could otherwise make an admin, who would stay once its own was removed.
   if new.job is :admin {
     fail error.forbidden("only the operator can add an admin", code: "outranked")
   }

@@ -41,7 +41,7 @@ test "someone who is removed is shut out at once" with scenarios {
   })
 }
 
-test "an admin can neither add nor remove an admin" with scenarios {
+test "an admin can neither add an admin nor remove themselves" with scenarios {
   with_server(() => {
     admin = log_in("admin")
     peer = `{"name":"bo","password":"bo password","job":"admin"}`
