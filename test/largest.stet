@@ -32,12 +32,12 @@ fn start() -> exec.Child {
 fn long(n: Int) -> Text { n.zero_pad(64) }
 
 // Port 0 feeds all of the others.
-fn model_fields(role: Str, port_count: Int) -> json.Writer {
+fn model_fields(role: Str, port_count: Int, has_paths: Bool = true) -> json.Writer {
   accepts = List.filled_by(16, i => long(i))
   var ports = json.object(), paths = List<InnerPath>()
   for i in 0..port_count {
     ports = ports.object(long(i), json.object().put("accepts", accepts))
-    if i > 0 {
+    if has_paths and i > 0 {
       paths.push(InnerPath { from: long(0), to: long(i), loss_cdb: most_loss })
     }
   }
@@ -92,6 +92,21 @@ fn build_network(api: web.Client) {
   })
 }
 
+// This turns the splitter into one with no paths, and back.
+fn remove_and_restore_paths(api: web.Client) {
+  whole = model_fields("passive", outputs + 1).finish()
+  no_paths = model_fields("passive", outputs + 1, has_paths: false).finish()
+  bare = web.Request { method: "PUT", body: :json(no_paths) }
+  var is_refused = false
+  _ = api.request("/models/splitter", bare) catch e { is_refused = e.code == "409" }
+  if not is_refused { panic("the paths in use weren't kept") }
+
+  _ = api.request("/models/splitter?remove_paths=true", bare)
+  trace = json.parse(api.get("/households/home-0/trace").body)
+  if trace.at("status").text() != "dead_end" { panic("the paths weren't removed") }
+  _ = api.request("/models/splitter", web.Request { method: "PUT", body: :json(whole) })
+}
+
 fn check_answers(api: web.Client) {
   loss = (2 * adapters + 3) * most_loss
   trace = json.parse(api.get("/households/home-0/trace").body)
@@ -112,6 +127,7 @@ fn main() {
   login = post(api, "/login", json.object().put("name", "admin").put("password", password))
   api.auth = web.bearer_from_secret(login.at("token").text(), url)
   build_network(api)
+  remove_and_restore_paths(api)
 
   splitter = model_fields("passive", outputs + 1).put("description", "edited").finish()
   _ = api.request("/models/splitter", web.Request { method: "PUT", body: :json(splitter) })
