@@ -67,10 +67,6 @@ proof fn ends_are_in_use(state: State, step: Step) {
   require is_along_strand(state, step)
   claim is_in_use(state, step.from.unit, step.from.port)
     and is_in_use(state, step.to.unit, step.to.port)
-
-  if step.strand is some(id) and state.strands.row(id) is some(strand) {
-    prove is_plugged(state, strand.a) and is_plugged(state, strand.b)
-  }
 }
 
 proof fn inner_path_is_kept(state: State, after: State, step: Step) {
@@ -78,10 +74,6 @@ proof fn inner_path_is_kept(state: State, after: State, step: Step) {
   require is_in_use(state, step.from.unit, step.from.port)
     and is_in_use(state, step.to.unit, step.to.port)
   claim is_inside_unit(after, revised(after, step))
-
-  if model_of(state, step.to.unit) is some(current) {
-    prove carries(current, step.from.port, step.to.port, step.loss_cdb)
-  }
 }
 
 proof fn path_is_kept(state: State, after: State, unit: Label, steps: [Step]) {
@@ -92,8 +84,8 @@ proof fn path_is_kept(state: State, after: State, unit: Label, steps: [Step]) {
   prove every i in 0..steps.size {
     if i % 2 == 1 { is_inside_unit(after, revised(after, steps[i])) }
   } by {
-    ends_are_in_use(state, steps[i - 1])
-    ends_are_in_use(state, steps[i + 1])
+    ends_are_in_use(state, steps[i - 1])  // the strand that light leaves by
+    ends_are_in_use(state, steps[i + 1])  // the strand that it enters by
     inner_path_is_kept(state, after, steps[i])
   }
 }
