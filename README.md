@@ -14,6 +14,27 @@ It listens on `HOST` and `PORT` (127.0.0.1:8080), and keeps its data in the fold
 The two `ADMIN_` settings add an admin, and are only needed once. To serve other machines, put it
 behind a proxy that does TLS, and set `STET_BEHIND_PROXY=https`.
 
+The log keeps a trail of who changed what. It has the id of each household that's edited or deleted,
+even once the household is gone. So use a member number for the id, and not a name.
+
+### Replacing an admin
+
+An admin may remove any admin who was added before them. If one has left, or their password is lost
+or stolen:
+
+1. Restart the server with a new `ADMIN_NAME` and `ADMIN_PASSWORD`. That adds the newest admin, whom
+   nobody can remove. Choose a name that no admin has ever had, and that no staff have now. Any other
+   changes nothing, not even a password, so someone who lost theirs needs a new name too.
+2. Log in as the new admin, find the old one's `id` in `GET /staff`, and send `DELETE /staff/:id`.
+   They're shut out at once.
+3. Go through the rest of `GET /staff`. The old admin chose the first password of everyone they
+   added, so remove any account that you don't know, and remove and add again any whose password
+   they may know.
+
+If a later admin is on the staff already, they can begin at step 2. Admins who were saved by a
+version that couldn't remove them count as added at the same time, so it takes a new one to remove
+them. Don't go back to such a version once you've added a second admin, who couldn't log in there.
+
 ## An example
 
 Every loss is a whole number of hundredths of a decibel, so `"loss_cdb": 350` is 3.50 dB.
@@ -35,7 +56,7 @@ api /models --json '{"id":"pigtail","role":"passive",
 api /units --json '{"id":"olt-1","model":"olt","location":"the office"}'
 api /units --json '{"id":"pole-7","model":"1x2"}'
 api /units --json '{"id":"ont-1","model":"ont"}'
-api /households --json '{"id":"gurung","name":"Maya Gurung","contact":"ward 3","unit":"ont-1"}'
+api /households --json '{"id":"1042","name":"Maya Gurung","contact":"ward 3","unit":"ont-1"}'
 api /strands --json '{"id":"feeder","loss_cdb":215,
   "a":{"unit":"olt-1","port":"pon","connector":"sc-upc"},
   "b":{"unit":"pole-7","port":"in","connector":"splice"}}'
@@ -43,7 +64,7 @@ api /strands --json '{"id":"drop-1","loss_cdb":43,
   "a":{"unit":"pole-7","port":"out1","connector":"sc-apc"},
   "b":{"unit":"ont-1","port":"pon","connector":"sc-apc"}}'
 
-api /households/gurung/trace                      # lit, with a loss of 43 + 350 + 215 = 608
+api /households/1042/trace                        # lit, with a loss of 43 + 350 + 215 = 608
 api /cut-check --json '{"strands":["feeder"]}'    # Maya Gurung
 api /units/pole-7/replacement-check --json '{"model":"pigtail","ports":{"in":"tail","out1":"plug"}}'
 ```
@@ -58,7 +79,7 @@ An engineer may do all that a technician may, and an admin all that an engineer 
 | `POST /logout`, `POST /password` | technician | The second takes `old_password`, `new_password` |
 | `GET`, `POST /staff`; `DELETE /staff/:id` | admin | `name`, `password`, `job` (`technician` or `engineer`) |
 | `GET /models`, `GET /models/:id` | technician | |
-| `POST /models`; `PUT`, `DELETE /models/:id` | engineer | `id`, `description`, `role`, `ports`, `paths` |
+| `POST /models`; `PUT`, `DELETE /models/:id` | engineer | `id`, `description`, `role`, `ports`, `paths`. A PUT also takes `?remove_paths=true` |
 | `GET`, `POST /units`; `GET`, `PATCH`, `DELETE /units/:id` | technician | `id`, `model`, `location`. A PATCH takes just `location` |
 | `GET`, `POST /strands`; `GET`, `PUT`, `DELETE /strands/:id` | technician | `id`, `a`, `b`, `loss_cdb`, `note` |
 | `GET`, `POST /households`; `GET`, `PUT`, `DELETE /households/:id` | technician | `id`, `name`, `contact`, `unit` |
@@ -75,6 +96,9 @@ An engineer may do all that a technician may, and an admin all that an engineer 
 - A replacement's problems are `different_role`, `missing_port`, `wrong_connector`, `shared_port`
   and `missing_path`.
 - A PUT takes the whole record without its `id`.
+- A PUT of a model gets 409 `path_in_use` if it drops or reverses an inner path that has a strand in
+  both ports on some unit, or makes such a path one-way. To correct a path that was entered wrongly,
+  add `?remove_paths=true`. That may leave households dark.
 - A list gives `items` and `next`, and takes `?limit=` (up to 200) and `?from=` with the last `next`.
 - A refusal is `{"error": code, "message": …}`.
 - To retry a write safely, send the same `idempotency-key` header each time.
@@ -92,8 +116,11 @@ the rules in NOTES.md.
   of a model that has units, or leave a unit without its model or a household without a terminal.
 - **Valid work is accepted.** Adding or deleting a model, a unit, a strand or a household, and
   editing any of them but a unit, is refused just when it would break one of those rules, when the
-  model's ports or paths don't suit each other or its role, or when the id is taken or unknown.
-  Otherwise the row is saved as it was given, or is gone.
+  model's ports or paths don't suit each other or its role, or when the id is taken or unknown, and
+  in the one case below. Otherwise the row is saved as it was given, or is gone.
+- **Paths in use (10).** Without `remove_paths`, an edit of a model is also refused just when light
+  could no longer cross a path in use in each direction that it can today. Such an edit, if it's
+  accepted, leaves every lit household lit. An edit that's refused changes nothing.
 - **Traces (4).** A trace is an unbroken chain of recorded strands and inner paths, with their
   recorded losses, from a port of the household's unit. If it's `lit`, it ends at a source and its
   loss is exactly their sum. Otherwise it has no loss, and the reason that it gives is true of the
@@ -111,8 +138,8 @@ the rules in NOTES.md.
 - **Strangers (part of 7).** Every route but `POST /login` and `GET /healthz` needs a sign-in.
 
 Where the proofs stop:
-- The proofs about accepted work, traces, cuts and replacements are of the functions that the
-  handlers call. Reading the request and writing the reply are only tested.
+- The proofs about accepted work, paths in use, traces, cuts and replacements are of the functions
+  that the handlers call. Reading the request and writing the reply are only tested.
 - They cover the calls that return. That a trace or a cut always finishes, without a panic, is only
   tested.
 - They rely on the records being as the first point says. That's proved of a new server and of every
@@ -128,12 +155,16 @@ These are only tested:
   which `problems` it gives.
 - That a cut along a trunk costs about one pass over it, however many units or strands it names.
 - Changing a unit's location, and that a change other than a replacement leaves other rows alone.
+- Which refusal an edit of a model gets, and which path and unit its message names.
+- Which admin may remove which, that a removed one is shut out, and that the last one stays (11).
+  Just the choice of a new admin's rank is proved: it's above that of all the staff who are listed.
 - Signing in, which job may call each route, and that outsiders can't tell that a household exists.
 - That acknowledged work survives a crash or a power loss, and that simultaneous work is safe.
 
 In case a claim says the wrong thing, the service is also compared with a slow, plain network. The
 random work adds, edits and deletes every kind of record, draws flawed models, and compares the
-refusals, the rows, the traces, the cuts and a replacement's losses.
+refusals, the rows, the traces, the cuts and a replacement's losses. Random restarts and removals
+compare the admins with a plain list.
 
 With 100,000 households on four cores, it used 90 MB. A trace took under a millisecond, a cut of
 the whole network 0.5 s, and an edit of the model that every household used 0.4 s. On a trunk of
@@ -141,4 +172,5 @@ the whole network 0.5 s, and an edit of the model that every household used 0.4 
 
 An edit of a model checks all of its units and their strands, and is refused with `over_cpu` if that
 takes over a second. That happened with 600,000 units of one model, and with 345,000 strands between
-units that had the longest names.
+units that had the longest names. An edit that drops a free path, without `remove_paths`, goes over
+the units once more, and takes about 40% longer.
