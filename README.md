@@ -23,8 +23,8 @@ An admin may remove any admin who was added before them. If one has left, or the
 or stolen:
 
 1. Restart the server with a new `ADMIN_NAME` and `ADMIN_PASSWORD`. That adds the newest admin, whom
-   nobody can remove. Choose a name that no admin has ever had, and that no staff have now. Any other
-   changes nothing, not even a password, so someone who lost theirs needs a new name too.
+   nobody can remove. A name that someone has now, or that was ever given as `ADMIN_NAME`, changes
+   nothing, not even a password. So someone who lost theirs needs a new name too.
 2. Log in as the new admin, find the old one's `id` in `GET /staff`, and send `DELETE /staff/:id`.
    They're shut out at once.
 3. Go through the rest of `GET /staff`. The old admin chose the first password of everyone they
@@ -33,7 +33,7 @@ or stolen:
 
 If a later admin is on the staff already, they can begin at step 2. Admins who were saved by a
 version that couldn't remove them count as added at the same time, so it takes a new one to remove
-them. Don't go back to such a version once you've added a second admin, who couldn't log in there.
+them. Don't go back to such a version once you've added another admin, who couldn't log in there.
 
 ## An example
 
