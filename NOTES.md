@@ -1,10 +1,7 @@
 # Notes
 
 ## Open questions
-- **Should removing an admin also shut out the staff whom they added?** An admin chooses each new
-  person's password, so one who has left could sign in as someone who never changed theirs, or as
-  someone they made up. Today those accounts stay, and README.md has the operator go through them.
-  The alternative is to record who added each person, and remove them too, real staff included.
+None.
 
 ## Rules that must always hold
 1. A port never holds two strands.
@@ -18,6 +15,12 @@
 9. Every unit's model is in the catalog and keeps its role, and every household's unit is a terminal.
 10. Unless it says `remove_paths=true`, no edit of a model leaves a lit household dark.
 11. A removed admin can't see or change anything, and the last admin can never be removed.
+12. Unless it says `allow_over_budget=true`, no replacement puts a lit household over budget, or
+    further over.
+13. The new loss and margin that a check gives a household are just what its trace shows after the
+    replacement, and no other household's loss or margin changes.
+14. A household whose terminal is joined straight to a lit free port has exactly the loss shown for
+    that port, plus the new strand's.
 
 ## Other rules
 - Only one cooperative's staff use the service. Nobody can sign themselves up.
@@ -50,17 +53,32 @@
 - If two people edit one record, the later edit wins, with no warning.
 - A model can't be deleted while it has units, nor a unit while it has strands or households.
 - Several households may share one terminal.
+- A source or a terminal model may have a budget of 0 to 100 dB. A PUT that leaves it out removes it,
+  and a model that has none is shown without the field.
+- A lit household's budget is the smaller of its source's and its terminal's, or the only one given.
+  Its margin is that budget less its loss, and below zero it's over budget.
+- A household that's over budget is still lit, and a cut still lists it. Budgets refuse nothing but
+  a replacement, so an edit of a strand or a model may put a household over.
+- `margin_below` never lists a household that has no margin. An empty value gets 400.
+- A free port's margin goes by its source's budget alone, so a terminal may leave less to spare.
 - A cut doesn't list a household that's dark already. A unit that fails cuts all of its strands. An
   unknown id is refused.
 - A model could replace a unit if it has the same role, every strand has a port of its own that
   accepts it, and light still passes between those ports wherever it does today. So a two-way path
-  between two of them has to stay two-way. A higher loss is reported, and isn't refused.
+  between two of them has to stay two-way. It also has to harm no household.
+- A replacement harms a household that's lit today if it would then be over budget, and its margin
+  either falls or was null. Budgets are judged only if the model has no other problem, and otherwise
+  `households` is empty.
+- `?allow_over_budget=true` skips that problem and no other. It's read as `remove_paths` is.
+- A replacement's `households` are those whose light would afterward start at, cross or end at the
+  unit. So one that would stay dark isn't listed, even if the unit is its own terminal.
 - In a replacement, the technician says which ports change names, and the service doesn't search for
   a way. A port that isn't renamed keeps its name.
 - Only the operator adds an admin, by starting the server with a new `ADMIN_NAME`. A name that was
   used before changes nothing: it doesn't make that admin newer, or bring back one who was removed.
 - An admin may remove any admin who was added before them. Removing oneself or a later admin gets
   403 `outranked`. In all else admins are alike, and each one's `job` reads `admin`.
+- Removing an admin leaves the staff whom they added.
 - Admins who were saved before admins could be removed count as added at the same time, before any
   new one. They can't remove one another.
 - To change the job or forgotten password of other staff, an admin removes and adds them.
