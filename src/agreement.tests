@@ -3,7 +3,7 @@ import error
 import random { Rng }
 import ./cuts { Cut }
 import ./equipment { Flaw, InnerPath, Model, Port, Role }
-import ./fields { Label }
+import ./fields { Budget, Label }
 import ./fit { Renames }
 import ./households
 import ./light
@@ -80,7 +80,11 @@ fn Pair.random_model(edit self, role: Role, is_careless: Bool) -> (Model, Design
     }
   }
 
-  (Model { role, ports, paths }, design)
+  // Two thirds of the sources and terminals have a budget, and so do a few careless passive models.
+  has_budget = if role is :passive { is_careless and @rng.below(8) == 0 } else { @rng.below(3) > 0 }
+  budget_cdb: Budget? = if has_budget { @rng.below(10_001) } else { none }
+  design.budget = budget_cdb
+  (Model { role, ports, paths, budget_cdb }, design)
 }
 
 // Expects the service to accept a change just when the plain network allows it.
@@ -106,6 +110,7 @@ fn flaw_name(flaw: Flaw?) -> Str {
   match found {
     :terminal_ports => "terminal_ports"
     :paths_not_passive => "paths_not_passive"
+    :passive_budget => "passive_budget"
     :unknown_port(_) => "unknown_port"
     :port_reused(_) => "port_reused"
   }
@@ -362,7 +367,7 @@ test "the random work builds long paths, and has each kind of change accepted an
     flaws.add_all(run.flaws)
   }
 
-  expect flaws.size == 5
+  expect flaws.size == 6
 
   // Each of the four tables has three kinds, and removing a path in use is one more.
   expect outcomes.size == 2 * 13

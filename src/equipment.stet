@@ -1,6 +1,6 @@
 // A model of equipment: what it does with light, its ports, and the paths inside it.
 import json { Json }
-import ./fields { Label, Loss, Remark }
+import ./fields { Budget, Label, Loss, Remark }
 import ./soundness
 
 // A source sends light out of every port, a passive model passes it on, and a terminal is where it
@@ -25,10 +25,16 @@ pub data Model is Json {
   role: Role,
   ports: Ports,
   paths: List<InnerPath> = [],
+  budget_cdb: Budget? = none,
 }
 
 // A reason why a model can't be saved.
-pub type Flaw = terminal_ports | paths_not_passive | unknown_port(Label) | port_reused(Label)
+pub type Flaw =
+  | terminal_ports
+  | paths_not_passive
+  | passive_budget
+  | unknown_port(Label)
+  | port_reused(Label)
 
 // A port that light leaves by may be named only once in all of the paths. That gives every
 // household a single way back.
@@ -37,6 +43,7 @@ pub fn Model.flaw(self) -> Flaw? {
 
   if @role is :terminal and @ports.size != 1 { return :terminal_ports }
   if @role is not :passive and not @paths.is_empty() { return :paths_not_passive }
+  if @role is :passive and @budget_cdb is not none { return :passive_budget }
 
   var mentions = Map<Text, Int>()
   for done, path in @paths {

@@ -20,5 +20,8 @@ pub type Remark = Text where it.char_count() <= 1000, "must have at most 1,000 c
 // One part's loss, in hundredths of a decibel. No usable light gets through 100 dB.
 pub type Loss = Int where 0 <= it <= 10_000
 
+// The most loss that a source's or a terminal's optics work with, in the same unit.
+pub type Budget = Int where 0 <= it <= 10_000
+
 expect ["olt-1", "7", "a.b_c", "x".repeat(64)].all(text => is_label(text))
 expect not ["", "OLT", "..", "-a", "a b", "a/b", "क", "x".repeat(65)].any(text => is_label(text))

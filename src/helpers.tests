@@ -85,3 +85,57 @@ pub fn village() -> TestClient {
 
   admin
 }
+
+// A model like the `1x2` in README.md's example, without an id.
+pub fn one_by_two(to_out1: Int, to_out2: Int) -> Text {
+  `{"role":"passive",`
+    + `"ports":{"in":{"accepts":["splice"]},"out2":{"accepts":["sc-apc"]},"out1":{"accepts":["sc-apc"]}},`
+    + `"paths":[{"from":"in","to":"out1","loss_cdb":`
+    + "{to_out1}},"
+    + `{"from":"in","to":"out2","loss_cdb":`
+    + "{to_out2}}]}"
+}
+
+// These are like its `olt` and its `ont`. A budget is written as JSON.
+pub fn olt_model(budget: Str = "null") -> Text {
+  `{"role":"source","ports":{"pon":{"accepts":["sc-upc"]}},"budget_cdb":` + budget + "}"
+}
+
+pub fn ont_model(budget: Str = "null") -> Text {
+  `{"role":"terminal","ports":{"pon":{"accepts":["sc-apc"]}},"budget_cdb":` + budget + "}"
+}
+
+const pigtail =
+  `{"role":"passive","ports":{"tail":{"accepts":["splice"]},"plug":{"accepts":["sc-apc"]}},`
+    + `"paths":[{"from":"tail","to":"plug","loss_cdb":25,"two_way":true}]}`
+
+pub fn add_model(client: TestClient, id: Str, model: Str) -> Reply {
+  client.post("/models", "\{\"id\":\"{id}\",{model[1..]}")
+}
+
+// Builds the network in README.md's example, and returns the admin.
+pub fn example() -> TestClient {
+  admin = log_in("admin")
+  for (id, model) in [
+    ("olt", olt_model()),
+    ("ont", ont_model()),
+    ("1x2", one_by_two(350, 360)),
+    ("pigtail", pigtail),
+  ] {
+    expect add_model(admin, id, model).status() == 201
+  }
+
+  for (id, model) in [("olt-1", "olt"), ("pole-7", "1x2"), ("ont-1", "ont")] {
+    expect install_unit(admin, id, model).status() == 201
+  }
+
+  expect admin.post("/households", `{"id":"1042","name":"Maya Gurung","unit":"ont-1"}`).status()
+    == 201
+  expect add_strand(admin, "feeder", "olt-1 pon sc-upc", "pole-7 in splice", 215).status() == 201
+  expect add_strand(admin, "drop-1", "pole-7 out1 sc-apc", "ont-1 pon sc-apc", 43).status() == 201
+  admin
+}
+
+pub fn her_loss(client: TestClient) -> Text {
+  client.get("/households/1042/trace").json_at("loss_cdb")
+}

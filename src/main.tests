@@ -35,7 +35,7 @@ fn set_up_colleagues(name: Str) -> Customer {
   expect engineer.put("/models/{name}-tray", "\{{tray}").status() == 200
   expect engineer.delete("/models/{name}-tray").status() == 204
 
-  model = `"role":"terminal","ports":{"pon":{"accepts":["sc-apc"]}}}`
+  model = `"role":"terminal","budget_cdb":2500,"ports":{"pon":{"accepts":["sc-apc"]}}}`
   expect engineer.post("/models", "\{\"id\":\"{name}\",{model}").status() == 201
   expect engineer.put("/models/{name}", "\{{model}").status() == 200
   expect engineer.put("/models/{name}?remove_paths=true", "\{{model}").status() == 200

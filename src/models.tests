@@ -1,6 +1,9 @@
 import tasks
 import server/scenarios { anonymous, kill, start }
-import ./helpers { add_strand, log_in, refusal, village, with_server }
+import ./helpers {
+  add_model, add_strand, example, log_in, olt_model, one_by_two, ont_model, refusal, village,
+  with_server,
+}
 
 const ont = `{"id":"ont","description":"","role":"terminal","ports":{"pon":{"accepts":["sc-apc"]}},"paths":[]}`
 
@@ -107,5 +110,41 @@ test "a port that's removed and plugged at the same time gets only one of the tw
     )
 
     expect statuses == (200, 422) or statuses == (409, 201)
+  })
+}
+
+test "a budget survives a crash, and an edit without one removes it" with scenarios {
+  with_server(() => {
+    admin = example()
+    for without in [ont_model("null"), ont.replace(`"id":"ont",`, "")] {
+      expect admin.put("/models/ont", ont_model("2500")).int_at("budget_cdb") == 2500
+      kill()
+      start([])
+      expect admin.get("/models/ont").int_at("budget_cdb") == 2500
+
+      expect admin.put("/models/ont", without).status() == 200
+      expect admin.get("/models/ont").body == ont
+    }
+  })
+}
+
+test "a budget is from 0 to 10,000, and a passive model has none" with scenarios {
+  with_server(() => {
+    admin = example()
+    for budget in ["0", "10000"] {
+      expect add_model(admin, "olt-{budget}", olt_model(budget)).json_at("budget_cdb") == budget
+    }
+
+    for budget in ["-1", "10001", "0.5"] {
+      expect admin.put("/models/olt", olt_model(budget)).status() == 400
+    }
+
+    fields = one_by_two(350, 360)
+    with_budget = `{"budget_cdb":0,` + fields[1..]
+    reply = admin.put("/models/1x2", with_budget)
+    expect refusal(reply) == "400 flawed_model"
+    expect reply.text_at("message") == "Only a source or a terminal has a budget."
+    expect refusal(add_model(admin, "spare", with_budget)) == "400 flawed_model"
+    expect admin.put("/models/1x2", `{"budget_cdb":null,` + fields[1..]).status() == 200
   })
 }

@@ -1,6 +1,8 @@
 import tasks
 import server/scenarios { TestClient }
-import ./helpers { add_strand, hire, install_unit, log_in, put_strand, refusal, with_server }
+import ./helpers {
+  add_strand, example, her_loss, hire, install_unit, log_in, put_strand, refusal, with_server,
+}
 
 const in_and_out2 = `"in":{"accepts":["splice"]},"out2":{"accepts":["sc-apc"]}`
 const splitter_ports = in_and_out2 + `,"out1":{"accepts":["sc-apc"]}`
@@ -16,31 +18,6 @@ fn passive(ports: Str, paths: Str) -> Text {
 
 fn splitter(paths: Str) -> Text { passive(splitter_ports, paths) }
 fn pigtail(paths: Str) -> Text { passive(pigtail_ports, paths) }
-
-// Builds the network in README.md's example, and returns the admin.
-fn example() -> TestClient {
-  admin = log_in("admin")
-  for (id, model) in [
-    ("olt", `{"role":"source","ports":{"pon":{"accepts":["sc-upc"]}}}`),
-    ("ont", `{"role":"terminal","ports":{"pon":{"accepts":["sc-apc"]}}}`),
-    ("1x2", splitter(both_paths)),
-    ("pigtail", pigtail(both_ways)),
-  ] {
-    expect admin.post("/models", "\{\"id\":\"{id}\",{model[1..]}").status() == 201
-  }
-
-  for (id, model) in [("olt-1", "olt"), ("pole-7", "1x2"), ("ont-1", "ont")] {
-    expect install_unit(admin, id, model).status() == 201
-  }
-
-  expect admin.post("/households", `{"id":"1042","name":"Maya Gurung","unit":"ont-1"}`).status()
-    == 201
-  expect add_strand(admin, "feeder", "olt-1 pon sc-upc", "pole-7 in splice", 215).status() == 201
-  expect add_strand(admin, "drop-1", "pole-7 out1 sc-apc", "ont-1 pon sc-apc", 43).status() == 201
-  admin
-}
-
-fn her_loss(client: TestClient) -> Text { client.get("/households/1042/trace").json_at("loss_cdb") }
 
 test "an edit that leaves out the paths is refused, and saves nothing" with scenarios {
   with_server(() => {

@@ -2,7 +2,14 @@
 // works the other way round: it shines light forward from the sources.
 
 pub data Arc { from: Text, to: Text, loss: Int, path: Int }  // A two-way path is two arcs.
-pub data Design { role: Text, sockets: List<(Text, Text)>, arcs: List<Arc> }  // (port, connector)
+
+pub data Design {
+  role: Text,
+  sockets: List<(Text, Text)>,  // (port, connector)
+  arcs: List<Arc>,
+  budget: Int? = none,
+}
+
 pub data Tip { unit: Text, port: Text, connector: Text }
 pub data Fiber { tips: List<Tip>, loss: Int }
 
@@ -17,6 +24,7 @@ pub fn Design.is_sound(self) -> Bool {
   ports = Set.of(@sockets.map(socket => socket.0))
   (@role != "terminal" or ports.size == 1)
     and (@role == "passive" or @arcs.is_empty())
+    and (@role != "passive" or @budget is none)
     and @arcs.all(arc => ports.has(arc.from) and ports.has(arc.to) and arc.from != arc.to)
     and @arcs.all(arc => {
       @arcs.all(other => other.path == arc.path or (other.from != arc.to and other.to != arc.to))

@@ -25,6 +25,7 @@ pub fn flawed_model(flaw: Flaw) -> Error {
   match flaw {
     :terminal_ports => error.with_sentence(refusal, `A terminal has exactly one port.`)
     :paths_not_passive => error.with_sentence(refusal, `Only a passive model has inner paths.`)
+    :passive_budget => error.with_sentence(refusal, `Only a source or a terminal has a budget.`)
     :unknown_port(port) =>
       error.with_sentence(refusal, `A path names {port}, which isn't a port.`, [("port", port)])
     :port_reused(port) => error.with_sentence(

@@ -13,6 +13,7 @@ pub spec fn has_to_itself(paths: [InnerPath], index: Int, port: Label) -> Bool {
 pub spec fn is_sound(model: Model) -> Bool {
   (model.role is not :terminal or model.ports.size == 1)
     and (model.role is :passive or model.paths.is_empty())
+    and (model.role is not :passive or model.budget_cdb is none)
     and every index, path in model.paths {
       model.ports.has(path.from)
         and model.ports.has(path.to)
