@@ -306,7 +306,9 @@ fn Pair.compare_traces(edit self) {
   lit = @network.lit_homes()
   for (id, household) in @state.households.all().to_list() {
     found = light.trace_household(@state, household)
-    expect found.loss_cdb == lit.get(id) and (found.status is :lit) == lit.has(id)
+    glow = lit.get(id)
+    expect found.loss_cdb == glow?.loss and (found.status is :lit) == lit.has(id)
+    expect found.budget_cdb == glow?.budget() and found.margin_cdb == glow?.margin()
     if found.status is :lit { @longest = max(@longest, found.steps.size) }
   }
 }

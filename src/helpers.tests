@@ -136,6 +136,18 @@ pub fn example() -> TestClient {
   admin
 }
 
+// The same network, where `olt` has a budget of 2800 and `ont` one of 2500.
+pub fn example_with_budgets() -> TestClient {
+  admin = example()
+  expect admin.put("/models/olt", olt_model("2800")).status() == 200
+  expect admin.put("/models/ont", ont_model("2500")).status() == 200
+  admin
+}
+
+pub fn set_feeder_loss(client: TestClient, loss: Int) {
+  expect put_strand(client, "feeder", "olt-1 pon sc-upc", "pole-7 in splice", loss).status() == 200
+}
+
 pub fn her_loss(client: TestClient) -> Text {
   client.get("/households/1042/trace").json_at("loss_cdb")
 }

@@ -1,7 +1,8 @@
 // Follows light through the installed units and strands.
 import json { Json }
+import ./budgets { Level }
 import ./equipment { Model }
-import ./fields { Label, Loss }
+import ./fields { Budget, Label, Loss }
 import ./light_paths { brings_light, Chain, lights_unit }
 import ./spread
 import ./state { End, Household, State }
@@ -23,8 +24,17 @@ pub type Status =
   | dead_end   // a port that nothing inside its unit leads to
   | looped     // a port that it has already been through
 
-// The steps begin at the household, and go back toward the source. Only a lit path has a loss.
-pub data Trace { status: Status, loss_cdb: Int?, ends_at: Place, steps: List<Step> }
+// The steps begin at the household, and go back toward the source. Only a lit path has a loss, and
+// it has a budget and a margin if its source or its terminal has a budget.
+pub data Trace {
+  status: Status,
+  loss_cdb: Int?,
+  budget_cdb: Budget? = none,
+  margin_cdb: Int? = none,
+  ends_at: Place,
+  steps: List<Step>,
+}
+
 pub Trace is Json { writes_null = true }
 
 pub fn trace_household(state: State, household: Household) -> Trace {
@@ -84,7 +94,16 @@ pub fn trace(state: State, start: Place) -> Trace {
 
     model = installed_model(state, at.unit)
     if model.role is :source {
-      return Trace { status: :lit, loss_cdb: steps.sum(step => step.loss_cdb), ends_at: at, steps }
+      sent = Level { loss_cdb: steps.sum(step => step.loss_cdb), budget_cdb: model.budget_cdb }
+      level = sent.received(installed_model(state, start.unit).budget_cdb)
+      return Trace {
+        status: :lit,
+        loss_cdb: level.loss_cdb,
+        budget_cdb: level.budget_cdb,
+        margin_cdb: level.margin(),
+        ends_at: at,
+        steps,
+      }
     }
 
     inside = path_into(model, at)

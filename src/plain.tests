@@ -46,31 +46,43 @@ pub fn Network.is_sound(self) -> Bool {
     and @homes.all((_, unit) => @design_of(unit) is some(design) and design.role == "terminal")
 }
 
-// The loss at each home that gets light.
-pub fn Network.lit_homes(self) -> Map<Text, Int> {
-  var lit = Map<Text, Int>()
+// What some light has lost, and the budgets of the units that it has met.
+pub data Glow { loss: Int, budgets: List<Int> }
+
+pub fn Glow.budget(self) -> Int? { @budgets.min() }
+pub fn Glow.margin(self) -> Int? { @budgets.map(budget => budget - @loss).min() }
+
+// The light at each home that gets any.
+pub fn Network.lit_homes(self) -> Map<Text, Glow> {
+  var lit = Map<Text, Glow>()
   for tip in @tips() {
     if @design_of(tip.unit) is some(design) and design.role == "source" {
-      @shine(tip.unit, tip.port, 0, edit lit)
+      @shine(tip.unit, tip.port, @meet(tip.unit, Glow { loss: 0, budgets: [] }), edit lit)
     }
   }
 
   lit
 }
 
-fn Network.shine(self, unit: Str, port: Str, lost: Int, edit lit: Map<Text, Int>) {
+fn Network.meet(self, unit: Str, take glow: Glow) -> Glow {
+  if @design_of(unit)?.budget is some(budget) { glow.budgets.push(budget) }
+  glow
+}
+
+fn Network.shine(self, unit: Str, port: Str, sent: Glow, edit lit: Map<Text, Glow>) {
   for _, fiber in @fibers {
     for side, tip in fiber.tips {
       if tip.unit != unit or tip.port != port { continue }
       far = fiber.tips[1 - side]
+      glow = @meet(far.unit, Glow { ..sent, loss: sent.loss + fiber.loss })
       for home, terminal in @homes {
-        if terminal == far.unit { lit[home] = lost + fiber.loss }
+        if terminal == far.unit { lit[home] = glow }
       }
 
       design = @design_of(far.unit) else panic("the network is sound")
       for arc in design.arcs {
         if arc.from == far.port {
-          @shine(far.unit, arc.to, lost + fiber.loss + arc.loss, edit lit)
+          @shine(far.unit, arc.to, Glow { ..glow, loss: glow.loss + arc.loss }, edit lit)
         }
       }
     }

@@ -4,7 +4,7 @@ import json { Json }
 import server/http { Request }
 import server/verbs { Verbs }
 import ./access { Technician }
-import ./fields { Label }
+import ./fields { Budget, Label }
 import ./light { Place, Status, Trace }
 import ./paging { Listing, Wanted }
 import ./state { database }
@@ -21,14 +21,23 @@ fn show(_: Technician, request: Request, id: Label) -> Trace {
   )
 }
 
-data Summary { household: Label, status: Status, loss_cdb: Int?, ends_at: Place }
+data Summary {
+  household: Label,
+  status: Status,
+  loss_cdb: Int?,
+  budget_cdb: Budget?,
+  margin_cdb: Int?,
+  ends_at: Place,
+}
+
 Summary is Json { writes_null = true }
 
 fn list(_: Technician, request: Request, wanted: Wanted) -> Listing<Summary> {
   database.read(request, state => {
     paging.listing(state.households.all().page(wanted.from, wanted.limit, (id, household) => {
-      Trace { status, loss_cdb, ends_at, .. } = light.trace_household(state, household)
-      Summary { household: id, status, loss_cdb, ends_at }
+      Trace { status, loss_cdb, budget_cdb, margin_cdb, ends_at, .. } =
+        light.trace_household(state, household)
+      Summary { household: id, status, loss_cdb, budget_cdb, margin_cdb, ends_at }
     }))
   })
 }

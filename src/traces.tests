@@ -1,5 +1,8 @@
 import server/scenarios { TestClient }
-import ./helpers { put_strand, village, with_server }
+import ./helpers {
+  example, example_with_budgets, olt_model, ont_model, put_strand, set_feeder_loss, village,
+  with_server,
+}
 
 // Returns how a household's trace ends, as in "lit olt-1 pon1 608".
 fn ending(client: TestClient, household: Str) -> Text {
@@ -60,6 +63,49 @@ test "every household's trace is summed up, a page at a time" with scenarios {
     first = admin.get("/traces?limit=2")
     expect (first.int_at("items.0.loss_cdb"), first.int_at("items.1.loss_cdb")) == (608, 715)
     expect admin.get("/traces?from={first.text_at("next")}").body
-      == `{"items":[{"household":"home-3","status":"unplugged","loss_cdb":null,"ends_at":{"unit":"ont-3","port":"pon"}}],"next":null}`
+      == `{"items":[{"household":"home-3","status":"unplugged","loss_cdb":null,"budget_cdb":null,"margin_cdb":null,`
+        + `"ends_at":{"unit":"ont-3","port":"pon"}}],"next":null}`
+  })
+}
+
+// Returns the status, budget and margin of the example's household, as in "lit 2800 2192".
+fn her_standing(client: TestClient) -> Text {
+  (reply, listed) = (client.get("/households/1042/trace"), client.get("/traces"))
+  for field in ["status", "budget_cdb", "margin_cdb"] {
+    expect listed.json_at("items.0.{field}") == reply.json_at(field)
+  }
+
+  "{reply.text_at("status")} {reply.json_at("budget_cdb")} {reply.json_at("margin_cdb")}"
+}
+
+test "a household's budget is the smaller of its source's and its terminal's" with scenarios {
+  with_server(() => {
+    admin = example()
+    expect her_standing(admin) == "lit null null"
+    for (id, model, standing) in [
+      ("olt", olt_model("2800"), "lit 2800 2192"),
+      ("ont", ont_model("2500"), "lit 2500 1892"),
+      ("ont", ont_model(), "lit 2800 2192"),
+      ("ont", ont_model("2900"), "lit 2800 2192"),
+      ("olt", olt_model(), "lit 2900 2292"),
+      ("olt", olt_model("0"), "lit 0 -608"),
+    ] {
+      expect admin.put("/models/{id}", model).status() == 200
+      expect her_standing(admin) == standing
+    }
+  })
+}
+
+test "a household that's over budget is still lit, and a dark one has no budget" with scenarios {
+  with_server(() => {
+    admin = example_with_budgets()
+    set_feeder_loss(admin, 2107)
+    expect her_standing(admin) == "lit 2500 0"
+    set_feeder_loss(admin, 2108)
+    expect her_standing(admin) == "lit 2500 -1"
+    expect admin.post("/cut-check", `{"strands":["feeder"]}`).text_at("households.0.id") == "1042"
+
+    expect admin.delete("/strands/drop-1").status() == 204
+    expect her_standing(admin) == "unplugged null null"
   })
 }

@@ -1,6 +1,6 @@
 // What makes a trace true, in terms of the stored rows alone. light.stet's claims use this.
 import ./equipment { Model }
-import ./fields { Label }
+import ./fields { Budget, Label }
 import ./light { Place, Step, Trace }
 import ./state { End, State }
 
@@ -62,18 +62,36 @@ pub spec fn is_dead_end(state: State, place: Place) -> Bool {
     }
 }
 
-pub spec fn is_true(state: State, start: Place, trace: Trace) -> Bool {
-  Trace { status, loss_cdb, ends_at, steps } = trace
-  leads_back(state, start, steps, ends_at) and match status {
-    :lit => model_at(state, ends_at) is some(model)
-      and model.role is :source
-      and steps.size % 2 == 1
-      and loss_cdb is some(loss)
-      and loss == steps.sum(step => step.loss_cdb)
-    :unplugged => loss_cdb is none and steps.size % 2 == 0 and is_unplugged(state, ends_at)
-    :dead_end => loss_cdb is none and steps.size % 2 == 1 and is_dead_end(state, ends_at)
-    :looped => loss_cdb is none
-      and steps.size % 2 == 0
-      and any step in steps { step.strand is not none and step.to == ends_at }
+pub spec fn budget_at(state: State, place: Place) -> Budget? { model_at(state, place)?.budget_cdb }
+
+// The smaller of the two units' budgets, or the only one given.
+pub spec fn budget_between(state: State, source: Place, terminal: Place) -> Budget? {
+  match (budget_at(state, source), budget_at(state, terminal)) {
+    (some(one), some(other)) => if one < other { one } else { other }
+    (some(one), none) => one
+    (none, other) => other
   }
+}
+
+pub spec fn is_margin(margin: Int?, budget: Budget?, loss: Int) -> Bool {
+  if budget is some(most) { margin is some(left) and loss + left == most } else { margin is none }
+}
+
+pub spec fn is_true(state: State, start: Place, trace: Trace) -> Bool {
+  Trace { status, loss_cdb, budget_cdb, margin_cdb, ends_at, steps } = trace
+  leads_back(state, start, steps, ends_at)
+    and budget_cdb == (if status is :lit { budget_between(state, ends_at, start) } else { none })
+    and is_margin(margin_cdb, budget_cdb, steps.sum(step => step.loss_cdb))
+    and match status {
+      :lit => model_at(state, ends_at) is some(model)
+        and model.role is :source
+        and steps.size % 2 == 1
+        and loss_cdb is some(loss)
+        and loss == steps.sum(step => step.loss_cdb)
+      :unplugged => loss_cdb is none and steps.size % 2 == 0 and is_unplugged(state, ends_at)
+      :dead_end => loss_cdb is none and steps.size % 2 == 1 and is_dead_end(state, ends_at)
+      :looped => loss_cdb is none
+        and steps.size % 2 == 0
+        and any step in steps { step.strand is not none and step.to == ends_at }
+    }
 }
