@@ -304,12 +304,16 @@ fn Pair.compare_records(self) {
 
 fn Pair.compare_traces(edit self) {
   lit = @network.lit_homes()
+  var known = light.Known()
   for (id, household) in @state.households.all().to_list() {
     found = light.trace_household(@state, household)
     glow = lit.get(id)
     expect found.loss_cdb == glow?.loss and (found.status is :lit) == lit.has(id)
     expect found.budget_cdb == glow?.budget() and found.margin_cdb == glow?.margin()
     if found.status is :lit { @longest = max(@longest, found.steps.size) }
+
+    level = light.level_at(@state, household, edit known)
+    expect level?.loss_cdb == glow?.loss and level?.margin() == glow?.margin()
   }
 }
 

@@ -12,3 +12,6 @@ pub fn Level.received(self, own: Budget?) -> Level {
   limit = own else return self
   Level { ..self, budget_cdb: min(limit, @budget_cdb else limit) }
 }
+
+// The same light, once it has lost this much more.
+pub fn Level.dimmed(self, loss: Int) -> Level { Level { ..self, loss_cdb: @loss_cdb + loss } }

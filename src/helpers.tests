@@ -144,6 +144,13 @@ pub fn example_with_budgets() -> TestClient {
   admin
 }
 
+// Adds the households 1001 and 1099, who share a terminal on the example's free output.
+pub fn add_neighbors(client: TestClient) {
+  expect install_unit(client, "ont-2", "ont").status() == 201
+  expect add_strand(client, "drop-2", "pole-7 out2 sc-apc", "ont-2 pon sc-apc", 50).status() == 201
+  for id in ["1001", "1099"] { expect add_household(client, id, "ont-2").status() == 201 }
+}
+
 pub fn set_feeder_loss(client: TestClient, loss: Int) {
   expect put_strand(client, "feeder", "olt-1 pon sc-upc", "pole-7 in splice", loss).status() == 200
 }

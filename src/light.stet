@@ -49,20 +49,25 @@ pub fn trace_household(state: State, household: Household) -> Trace {
     }
   }
 
-  ports = installed_model(state, household.unit).ports.keys()
-  [port] = ports else panic("a terminal has one port")
-  start = Place { unit: household.unit, port }
+  start = inlet(state, household)
   found = trace(state, start)
   prove every chain: Chain {
     if is_valid(state) and lights_unit(state, household.unit, chain.steps) {
       found.status is :lit and found.steps == chain.steps
     }
   } by {
-    light_paths.enters_by_only_port(state, household.unit, port, chain.steps)
+    light_paths.enters_by_only_port(state, household.unit, start.port, chain.steps)
     light_paths.true_trace_finds(state, start, found, chain.steps)
   }
 
   found
+}
+
+// The port that a household's light comes in by.
+fn inlet(state: State, household: Household) -> Place {
+  ports = installed_model(state, household.unit).ports.keys()
+  [port] = ports else panic("a terminal has one port")
+  Place { unit: household.unit, port }
 }
 
 // Finds where the light that would enter a unit at `start` comes from.
@@ -206,7 +211,7 @@ fn lit_ends(state: State, ids: [Label]) -> List<Place> {
     every place: Place { result.has(place) == spread.is_lit_end(state, ids, place) }
   }
 
-  var ends = List<Place>(), known = Map<Place, Bool>()
+  var ends = List<Place>(), known = Known()
   for done, id in ids {
     invariant if is_valid(state) {
       every place: Place {
@@ -217,8 +222,13 @@ fn lit_ends(state: State, ids: [Label]) -> List<Place> {
     }
 
     strand = state.strands.get(id) else panic("callers prove that each strand exists")
-    if is_lit(state, place_of(strand.a), edit known) { ends.push(place_of(strand.a)) }
-    if is_lit(state, place_of(strand.b), edit known) { ends.push(place_of(strand.b)) }
+    if level_into(state, place_of(strand.a), edit known) is not none {
+      ends.push(place_of(strand.a))
+    }
+
+    if level_into(state, place_of(strand.b), edit known) is not none {
+      ends.push(place_of(strand.b))
+    }
   }
 
   prove every place: Place {
@@ -230,28 +240,40 @@ fn lit_ends(state: State, ids: [Label]) -> List<Place> {
   ends
 }
 
-// Whether light enters a unit at `start`. A cut's strands share much of their way back, so `known`
-// keeps the answer for each port on the way, and no stretch is walked twice.
-fn is_lit(state: State, start: Place, edit known: Map<Place, Bool>) -> Bool {
-  proved require if is_valid(state) { upstream.is_right(state, known) }
-  claim if is_valid(state) { result == light_paths.is_lit(state, start) }
-  claim if is_valid(state) { upstream.is_right(state, known) }
+// The light that enters at each port that has been walked through, or none if it's dark. Ports
+// share much of their way back, and with this no stretch is walked twice.
+pub type Known = Map<Place, Level?>
 
-  (answer, way) = walk_back(state, start, known)
-  for place in way { known[place] = answer }
-
-  answer
+// The loss and the budget that the household's trace would show.
+pub fn level_at(state: State, household: Household, edit known: Known) -> Level? {
+  level = try level_into(state, inlet(state, household), edit known)
+  level.received(installed_model(state, household.unit).budget_cdb)
 }
 
-// Returns whether light enters at `start`, and the ports on the way back that weren't known yet.
-fn walk_back(state: State, start: Place, known: Map<Place, Bool>) -> (Bool, Set<Place>) {
+// The light that enters a unit at `start`.
+fn level_into(state: State, start: Place, edit known: Known) -> Level? {
+  claim if is_valid(state) and upstream.is_right(state, old known) {
+    (result is not none) == light_paths.is_lit(state, start) and upstream.is_right(state, known)
+  }
+
+  (level, way) = walk_back(state, start, known)
+  for place, yet_to_lose in way { known[place] = level?.dimmed(-yet_to_lose) }
+
+  level
+}
+
+// Returns the light that enters at `start`, and the ports on the way back that weren't known yet,
+// each with the loss between it and `start`.
+fn walk_back(state: State, start: Place, known: Known) -> (Level?, Map<Place, Int>) {
   claim if is_valid(state) and upstream.is_right(state, known) {
     every place: Place {
-      if place == start or result.1.has(place) { light_paths.is_lit(state, place) == result.0 }
+      if place == start or result.1.has(place) {
+        light_paths.is_lit(state, place) == (result.0 is not none)
+      }
     }
   }
 
-  var way = Set<Place>(), at = start
+  var way = Map<Place, Int>(), at = start, lost = 0
   loop {
     invariant if is_valid(state) {
       every place: Place {
@@ -269,31 +291,33 @@ fn walk_back(state: State, start: Place, known: Map<Place, Bool>) -> (Bool, Set<
       }
     }
 
-    if known.get(at) is some(answer) { return (answer, way) }
+    if known.get(at) is some(level) { return (level?.dimmed(lost), way) }
     if way.has(at) {
       proof upstream.circle_is_dark(state, way, at)
-      return (false, way)
+      return (none, way)
     }
 
-    way.add(at)
+    way[at] = lost
     match origin(state, at) {
-      :source => return (true, way)
-      :nowhere => return (false, way)
-      :port(from) => {
+      :source(level) => return (level.dimmed(lost), way)
+      :nowhere => return (none, way)
+      :port(from, loss) => {
         proof upstream.lit_together(state, from, at)
         at = from
+        lost += loss
       }
     }
   }
 }
 
-// Where light would come from: straight from a source, or through the unit before, by this port.
-type Origin = source | port(Place) | nowhere
+// Where light would come from: straight from a source, or through the unit before, by this port and
+// with this loss.
+type Origin = source(Level) | port(Place, Int) | nowhere
 
 fn origin(state: State, at: Place) -> Origin {
   claim match result {
-    :source => light_paths.is_lit(state, at)
-    :port(from) => spread.feeds(state, from, at)
+    :source(_) => light_paths.is_lit(state, at)
+    :port(from, _) => spread.feeds(state, from, at)
     :nowhere => not (is_valid(state) and light_paths.is_lit(state, at))
   }
 
@@ -301,7 +325,7 @@ fn origin(state: State, at: Place) -> Origin {
   model = installed_model(state, along.from.unit)
   if model.role is :source {
     prove brings_light(state, at, Chain { steps: [along] }.steps)
-    return :source
+    return :source(Level { loss_cdb: along.loss_cdb, budget_cdb: model.budget_cdb })
   }
 
   inside = path_into(model, along.from) else {
@@ -309,7 +333,7 @@ fn origin(state: State, at: Place) -> Origin {
     return :nowhere
   }
 
-  :port(inside.from)
+  :port(inside.from, inside.loss_cdb + along.loss_cdb)
 }
 
 // The ports that light enters next, after it has entered a unit at `at`.

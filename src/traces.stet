@@ -5,7 +5,7 @@ import server/http { Request }
 import server/verbs { Verbs }
 import ./access { Technician }
 import ./fields { Budget, Label }
-import ./light { Place, Status, Trace }
+import ./light { Known, Place, Status, Trace }
 import ./paging { Listing, Wanted }
 import ./state { database }
 
@@ -32,9 +32,19 @@ data Summary {
 
 Summary is Json { writes_null = true }
 
-fn list(_: Technician, request: Request, wanted: Wanted) -> Listing<Summary> {
+data Filter { margin_below: Int? }
+Filter is http.Query { null_is_none = false }
+
+fn list(_: Technician, request: Request, wanted: Wanted, filter: Filter) -> Listing<Summary> {
   database.read(request, state => {
+    var known = Known()
     paging.listing(state.households.all().page(wanted.from, wanted.limit, (id, household) => {
+      // One page may pass over every household, so only those that are listed get a whole trace.
+      if filter.margin_below is some(bound) {
+        margin = try light.level_at(state, household, edit known)?.margin()
+        if margin >= bound { return none }
+      }
+
       Trace { status, loss_cdb, budget_cdb, margin_cdb, ends_at, .. } =
         light.trace_household(state, household)
       Summary { household: id, status, loss_cdb, budget_cdb, margin_cdb, ends_at }

@@ -1,7 +1,7 @@
 import server/scenarios { TestClient }
 import ./helpers {
-  example, example_with_budgets, olt_model, ont_model, put_strand, set_feeder_loss, village,
-  with_server,
+  add_neighbors, example, example_with_budgets, olt_model, ont_model, put_strand, set_feeder_loss,
+  village, with_server,
 }
 
 // Returns how a household's trace ends, as in "lit olt-1 pon1 608".
@@ -107,5 +107,46 @@ test "a household that's over budget is still lit, and a dark one has no budget"
 
     expect admin.delete("/strands/drop-1").status() == 204
     expect her_standing(admin) == "unplugged null null"
+  })
+}
+
+fn listed_below(client: TestClient, margin: Int) -> List<Text> {
+  reply = client.get("/traces?margin_below={margin}")
+  List.filled_by(reply.int_at("items.size"), i => reply.text_at("items.{i}.household"))
+}
+
+test "margin_below lists just the households that have a smaller margin" with scenarios {
+  with_server(() => {
+    admin = example_with_budgets()
+    set_feeder_loss(admin, 2107)
+    expect listed_below(admin, 1) == ["1042"] and listed_below(admin, 0) == []
+    expect admin.get("/traces?margin_below=1").body == admin.get("/traces").body
+    set_feeder_loss(admin, 2108)
+    expect listed_below(admin, 0) == ["1042"] and listed_below(admin, -1) == []
+
+    expect admin.delete("/strands/drop-1").status() == 204
+    expect listed_below(admin, 10_000) == []
+  })
+}
+
+test "margin_below leaves out a household with no budget, and takes a whole number" with scenarios {
+  with_server(() => {
+    admin = example()
+    expect listed_below(admin, 10_000) == []
+    for value in ["=1.5", "=1.0", "=1e3", "=0x10", "=few", "=null", "=-", "=%201", "=", ""] {
+      expect admin.get("/traces?margin_below{value}").status() == 400
+    }
+  })
+}
+
+test "every page of marginal households but the last is full" with scenarios {
+  with_server(() => {
+    admin = example_with_budgets()
+    add_neighbors(admin)
+    first = admin.get("/traces?margin_below=1880&limit=1")
+    expect first.int_at("items.size") == 1 and first.text_at("items.0.household") == "1001"
+    second = admin.get("/traces?margin_below=1880&limit=1&from={first.text_at("next")}")
+    expect second.text_at("items.0.household") == "1099" and second.json_at("next") == "null"
+    expect admin.get("/traces?margin_below=1880&limit=2").int_at("items.size") == 2
   })
 }

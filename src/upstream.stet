@@ -1,14 +1,14 @@
 // Why a walk back from a port can stop as soon as it reaches one whose answer is known.
-import ./light { Place, Step, Trace }
+import ./light { Known, Place, Step, Trace }
 import ./light_paths { brings_light, Chain, is_lit }
 import ./spread { feeds, is_hop }
 import ./state { State }
 import ./true_trace
 import ./validity { is_valid }
 
-pub spec fn is_right(state: State, known: Map<Place, Bool>) -> Bool {
+pub spec fn is_right(state: State, known: Known) -> Bool {
   every place: Place {
-    if known.get(place) is some(answer) { answer == is_lit(state, place) }
+    if known.get(place) is some(answer) { (answer is not none) == is_lit(state, place) }
   }
 }
 
@@ -60,7 +60,7 @@ pub proof fn dead_end_is_dark(state: State, along: Step) {
 }
 
 // Each of the ports is fed by one of them.
-pub spec fn is_circle(state: State, ports: Set<Place>) -> Bool {
+pub spec fn is_circle(state: State, ports: Map<Place, Int>) -> Bool {
   every to: Place {
     if ports.has(to) {
       any from: Place { feeds(state, from, to) and ports.has(from) }
@@ -69,7 +69,7 @@ pub spec fn is_circle(state: State, ports: Set<Place>) -> Bool {
 }
 
 // Light that reached a circle would have reached it two steps earlier too, and so on without end.
-proof fn never_enters(state: State, ports: Set<Place>, to: Place, steps: [Step]) {
+proof fn never_enters(state: State, ports: Map<Place, Int>, to: Place, steps: [Step]) {
   require is_valid(state) and is_circle(state, ports) and ports.has(to)
   claim not brings_light(state, to, steps)
   decreases steps.size
@@ -82,7 +82,7 @@ proof fn never_enters(state: State, ports: Set<Place>, to: Place, steps: [Step])
   }
 }
 
-pub proof fn circle_is_dark(state: State, ports: Set<Place>, place: Place) {
+pub proof fn circle_is_dark(state: State, ports: Map<Place, Int>, place: Place) {
   require is_circle(state, ports) and ports.has(place)
   claim not (is_valid(state) and is_lit(state, place))
 
