@@ -2,13 +2,14 @@
 import error
 import random { Rng }
 import ./cuts { Cut }
+import ./effects { Effect }
 import ./equipment { Flaw, InnerPath, Model, Port, Role }
 import ./fields { Budget, Label }
 import ./fit { Renames }
 import ./households
 import ./light
 import ./models
-import ./plain { Arc, Design, Fiber, Network, Tip }
+import ./plain { Arc, Design, Fiber, Network, Shift, Tip }
 import ./replacements
 import ./state { End, Household, State, Strand, Unit }
 import ./strands
@@ -247,6 +248,11 @@ fn Pair.leave(edit self) {
   @attempt("delete a home", next, was_there, state => households.remove(edit state, id))
 }
 
+fn as_shift(effect: Effect) -> Shift {
+  Effect { household, loss_cdb, new_loss_cdb, margin_cdb, new_margin_cdb } = effect
+  (household, loss_cdb, new_loss_cdb, margin_cdb, new_margin_cdb)
+}
+
 fn Pair.swap_unit(edit self) {
   (unit, model) = (@label("u", unit_count), @label("m", model_count))
   current = @network.design_of(unit) else return
@@ -277,6 +283,9 @@ fn Pair.swap_unit(edit self) {
     )
     expect reported.sorted() == before.changes_in(next, unit, names)
     if verdict.fits { @reported_losses += reported.count(path => path.2 != path.3) }
+
+    shifts = if verdict.fits { before.shifts_in(next, unit) } else { [] }
+    expect verdict.households.map(effect => as_shift(effect)) == shifts
   } else {
     expect replacements.assess(@state, unit, model, renames) fails error.Error { status: 422, .. }
   }

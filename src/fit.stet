@@ -1,5 +1,6 @@
 // Whether one model can take the place of another, given the strands that are plugged in.
 import json { Json }
+import ./effects { Effect }
 import ./equipment { Model }
 import ./fields { Label, Loss }
 import ./soundness { carries, is_sound }
@@ -29,7 +30,12 @@ pub data Plug { port: Label, new_port: Label, connector: Label }
 pub data Route { from: Label, to: Label }
 pub data KeptPath { from: Label, to: Label, loss_cdb: Loss, new_loss_cdb: Loss }
 
-pub data Verdict is Json { fits: Bool, problems: List<Problem>, paths: List<KeptPath> }
+pub data Verdict is Json {
+  fits: Bool,
+  problems: List<Problem>,
+  paths: List<KeptPath>,
+  households: List<Effect> = [],
+}
 
 // Every end gets a port of its own, which accepts it.
 pub spec fn has_ports_for(new: Model, ends: [End], renames: Renames) -> Bool {

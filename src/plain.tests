@@ -46,8 +46,8 @@ pub fn Network.is_sound(self) -> Bool {
     and @homes.all((_, unit) => @design_of(unit) is some(design) and design.role == "terminal")
 }
 
-// What some light has lost, and the budgets of the units that it has met.
-pub data Glow { loss: Int, budgets: List<Int> }
+// What some light has lost, the units that it has met, and their budgets.
+pub data Glow { loss: Int = 0, units: List<Text> = [], budgets: List<Int> = [] }
 
 pub fn Glow.budget(self) -> Int? { @budgets.min() }
 pub fn Glow.margin(self) -> Int? { @budgets.map(budget => budget - @loss).min() }
@@ -57,7 +57,7 @@ pub fn Network.lit_homes(self) -> Map<Text, Glow> {
   var lit = Map<Text, Glow>()
   for tip in @tips() {
     if @design_of(tip.unit) is some(design) and design.role == "source" {
-      @shine(tip.unit, tip.port, @meet(tip.unit, Glow { loss: 0, budgets: [] }), edit lit)
+      @shine(tip.unit, tip.port, @meet(tip.unit, Glow {}), edit lit)
     }
   }
 
@@ -65,6 +65,7 @@ pub fn Network.lit_homes(self) -> Map<Text, Glow> {
 }
 
 fn Network.meet(self, unit: Str, take glow: Glow) -> Glow {
+  glow.units.push(unit)
   if @design_of(unit)?.budget is some(budget) { glow.budgets.push(budget) }
   glow
 }
@@ -93,6 +94,23 @@ fn Network.shine(self, unit: Str, port: Str, sent: Glow, edit lit: Map<Text, Glo
 pub fn Network.darkened_in(self, other: Network) -> List<Text> {
   still_lit = other.lit_homes()
   @lit_homes().keys().filter(home => not still_lit.has(home)).sorted()
+}
+
+// A home, with its loss and then its margin before and after a replacement.
+pub type Shift = (Text, Int?, Int, Int?, Int?)
+
+// The homes whose light meets the unit in `other`.
+pub fn Network.shifts_in(self, other: Network, unit: Str) -> List<Shift> {
+  today = @lit_homes()
+  var shifts = List<Shift>()
+  for home, glow in other.lit_homes() {
+    was = today.get(home)
+    if glow.units.has(unit) {
+      shifts.push((home, was?.loss, glow.loss, was?.margin(), glow.margin()))
+    }
+  }
+
+  shifts.sorted_by(shift => shift.0)
 }
 
 // A way through a unit, with its loss before and after a replacement.

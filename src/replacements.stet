@@ -4,6 +4,7 @@ import json { Json }
 import server/http { Request, Response }
 import server/verbs { Verbs }
 import ./access { Technician }
+import ./effects
 import ./fields { Label }
 import ./fit { Renames, Verdict }
 import ./light_paths { has_light }
@@ -15,6 +16,15 @@ import ./validity
 import ./wiring
 
 pub fn assess(state: State, unit: Label, model: Label, renames: Renames) -> Verdict {
+  var verdict = assess_wiring(state, unit, model, renames)
+  if not verdict.fits { return verdict }
+
+  verdict.households = effects.around(state, swapped(state, unit, model, renames), unit)
+  verdict
+}
+
+// Judges the role, the ports and the paths, and leaves the households out.
+fn assess_wiring(state: State, unit: Label, model: Label, renames: Renames) -> Verdict {
   claim succeeds == true_verdict.names_are_known(state, unit, model, renames)
 
   // If it fits, each strand in the unit gets a port that accepts it, and no two get the same one.
@@ -93,8 +103,7 @@ pub fn replace_unit(edit state: State, unit: Label, model: Label, renames: Renam
     }
   }
 
-  move_strands(edit state, unit, renames)
-  _ = state.units.update(unit, row => { row.model = model })
+  swap_in(edit state, unit, model, renames)
 
   spec swap = Swap { unit, model, renames, paths: verdict.paths }
   prove every id: Label {
@@ -104,6 +113,18 @@ pub fn replace_unit(edit state: State, unit: Label, model: Label, renames: Renam
   }
 
   verdict
+}
+
+// The network as it would be. A copy shares the rows that it doesn't change, so this is cheap.
+fn swapped(state: State, unit: Label, model: Label, renames: Renames) -> State {
+  var after = copy state
+  swap_in(edit after, unit, model, renames)
+  after
+}
+
+fn swap_in(edit state: State, unit: Label, model: Label, renames: Renames) {
+  move_strands(edit state, unit, renames)
+  _ = state.units.update(unit, row => { row.model = model })
 }
 
 fn move_strands(edit state: State, unit: Label, renames: Renames) {

@@ -29,7 +29,9 @@ test "a model fits if every strand has a port and keeps its light" with scenario
     admin = with_spare()
     expect ask(admin, "split-1", proposal("2", "1")).body
       == `{"fits":true,"problems":[],"paths":[{"from":"in","to":"out1","loss_cdb":350,"new_loss_cdb":530},`
-        + `{"from":"in","to":"out2","loss_cdb":371,"new_loss_cdb":520}]}`
+        + `{"from":"in","to":"out2","loss_cdb":371,"new_loss_cdb":520}],"households":[`
+        + `{"household":"home-1","loss_cdb":608,"new_loss_cdb":788,"margin_cdb":null,"new_margin_cdb":null},`
+        + `{"household":"home-2","loss_cdb":715,"new_loss_cdb":864,"margin_cdb":null,"new_margin_cdb":null}]}`
     expect admin.get("/units/split-1").text_at("model") == "splitter"
   })
 }
