@@ -253,13 +253,23 @@ fn as_shift(effect: Effect) -> Shift {
   (household, loss_cdb, new_loss_cdb, margin_cdb, new_margin_cdb)
 }
 
-fn Pair.swap_unit(edit self) {
-  (unit, model) = (@label("u", unit_count), @label("m", model_count))
+// Few random replacements fit and matter to a home, so this picks a unit that some home's light
+// meets, and a model of the same role.
+fn Pair.swap_lit_unit(edit self) {
+  on_paths = @network.lit_homes().values().flat_map(glow => glow.units)
+  unit = @rng.choice(on_paths) else return
+  role = @network.design_of(unit)?.role
+  alike = @network.designs.keys().filter(id => @network.designs[id].role == role)
+  model = @rng.choice(alike) else panic("its own model has that role")
+  @swap_unit(unit, model, renames_ports: @rng.below(3) == 0)
+}
+
+fn Pair.swap_unit(edit self, unit: Label, model: Label, renames_ports: Bool = true) {
   current = @network.design_of(unit) else return
   var renames = Renames { ports: Map() }, names = Map<Text, Text>(), order = copy port_names
   @rng.shuffle(edit order)
   for i, port in port_names {
-    if current.sockets.any(socket => socket.0 == port) and @rng.below(4) > 0 {
+    if renames_ports and current.sockets.any(socket => socket.0 == port) and @rng.below(4) > 0 {
       renames.ports[port] = order[i]
       names[port] = order[i]
     }
@@ -274,24 +284,36 @@ fn Pair.swap_unit(edit self) {
     }
   }
 
-  is_allowed = before.keeps_ways_in(next, unit, names)
+  is_wired = before.keeps_ways_in(next, unit, names) and next.is_sound()
+  harmed = if is_wired { before.harmed_in(next) } else { [] }
+  may_harm = @rng.below(2) == 0
+  is_allowed = is_wired and (may_harm or harmed.is_empty())
   if before.designs.has(model) {
-    verdict = replacements.assess(@state, unit, model, renames)
-    expect verdict.fits == (is_allowed and next.is_sound())
+    verdict = replacements.assess(@state, unit, model, renames, may_harm)
+    expect verdict.fits == is_allowed
     reported = verdict.paths.map(
       path => ("{path.from}", "{path.to}", Int(path.loss_cdb), Int(path.new_loss_cdb))
     )
     expect reported.sorted() == before.changes_in(next, unit, names)
     if verdict.fits { @reported_losses += reported.count(path => path.2 != path.3) }
 
-    shifts = if verdict.fits { before.shifts_in(next, unit) } else { [] }
+    shifts = if is_wired { before.shifts_in(next, unit) } else { [] }
     expect verdict.households.map(effect => as_shift(effect)) == shifts
+    over_budget = verdict.problems.filter_map(problem => {
+      if problem is :over_budget(who) { "{who.household}" } else { none }
+    })
+
+    expect over_budget == if may_harm { [] } else { harmed }
   } else {
-    expect replacements.assess(@state, unit, model, renames) fails error.Error { status: 422, .. }
+    expect replacements.assess(@state, unit, model, renames, may_harm) fails error.Error {
+      status: 422,
+      ..,
+    }
   }
 
-  @attempt("replace a unit", next, is_allowed, state => {
-    _ = replacements.replace_unit(edit state, unit, model, renames)
+  kind = if harmed.is_empty() { "replace a unit" } else { "harm a home" }
+  @attempt(kind, next, is_allowed, state => {
+    _ = replacements.replace_unit(edit state, unit, model, renames, may_harm)
   })
 
   expect before.darkened_in(@network) == []
@@ -346,8 +368,8 @@ fn work(seed: u64) -> Pair {
   var pair = Pair { rng: random.new(seed) }
   for number in 0..model_count { pair.describe(number, is_new: true) }
   for number in 0..unit_count { pair.install("u{number}", "m{number % roles.size}") }
-  for round in 0..500 {
-    match pair.rng.below(25) {
+  for round in 0..540 {
+    match pair.rng.below(27) {
       0..=1 => pair.redescribe()
       2 => pair.retire()
       3 => pair.install(pair.label("u", unit_count), pair.label("m", model_count))
@@ -355,7 +377,8 @@ fn work(seed: u64) -> Pair {
       5 => pair.unplug()
       6..=9 => pair.settle()
       10 => pair.leave()
-      11..=13 => pair.swap_unit()
+      11..=13 => pair.swap_unit(pair.label("u", unit_count), pair.label("m", model_count))
+      14..=15 => pair.swap_lit_unit()
       else => pair.join()
     }
 
@@ -384,6 +407,7 @@ test "the random work builds long paths, and has each kind of change accepted an
 
   expect flaws.size == 6
 
-  // Each of the four tables has three kinds, and removing a path in use is one more.
-  expect outcomes.size == 2 * 13
+  // Each of the four tables has three kinds. Removing a path in use and harming a home are two
+  // more.
+  expect outcomes.size == 2 * 14
 }

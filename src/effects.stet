@@ -15,6 +15,14 @@ pub data Effect {
 
 pub Effect is Json { writes_null = true }
 
+// A household that's over budget already is harmed only by going further over.
+pub fn Effect.is_harmful(self) -> Bool {
+  @loss_cdb is not none
+    and @new_margin_cdb is some(new_margin)
+    and new_margin < 0
+    and (@margin_cdb is not some(margin) or new_margin < margin)
+}
+
 // Has each household whose light starts at, crosses or ends at the unit in `after`, in order of id.
 pub fn around(today: State, after: State, unit: Label) -> List<Effect> {
   strands = after.strands.all_with_key(it => it.unit, unit).keys()

@@ -23,11 +23,13 @@ pub type Problem =
   | wrong_connector(Plug)
   | shared_port(Plug)
   | missing_path(Route)
+  | over_budget(Harmed)
 
 pub Problem is Json { tag = :member("problem") }
 
 pub data Plug { port: Label, new_port: Label, connector: Label }
 pub data Route { from: Label, to: Label }
+pub data Harmed { household: Label }
 pub data KeptPath { from: Label, to: Label, loss_cdb: Loss, new_loss_cdb: Loss }
 
 pub data Verdict is Json {

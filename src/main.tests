@@ -52,6 +52,9 @@ fn set_up_colleagues(name: Str) -> Customer {
   for route in ["replacement-check", "replacement"] {
     expect technician.post("/units/{name}/{route}", `{"model":"ont"}`).status() == 200
     expect technician.post("/units/split-1/{route}", trade_outputs).status() == 200
+    expect technician.post("/units/{name}/{route}?allow_over_budget=true", `{"model":"ont"}`)
+        .status()
+      == 200
   }
 
   Customer {

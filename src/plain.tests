@@ -51,6 +51,7 @@ pub data Glow { loss: Int = 0, units: List<Text> = [], budgets: List<Int> = [] }
 
 pub fn Glow.budget(self) -> Int? { @budgets.min() }
 pub fn Glow.margin(self) -> Int? { @budgets.map(budget => budget - @loss).min() }
+fn Glow.excess(self) -> Int { max(0, -(@margin() else 0)) }
 
 // The light at each home that gets any.
 pub fn Network.lit_homes(self) -> Map<Text, Glow> {
@@ -94,6 +95,14 @@ fn Network.shine(self, unit: Str, port: Str, sent: Glow, edit lit: Map<Text, Glo
 pub fn Network.darkened_in(self, other: Network) -> List<Text> {
   still_lit = other.lit_homes()
   @lit_homes().keys().filter(home => not still_lit.has(home)).sorted()
+}
+
+// The lit homes that are further over their budgets in `other`.
+pub fn Network.harmed_in(self, other: Network) -> List<Text> {
+  (today, then) = (@lit_homes(), other.lit_homes())
+  today.keys()
+    .filter(home => then.has(home) and then[home].excess() > today[home].excess())
+    .sorted()
 }
 
 // A home, with its loss and then its margin before and after a replacement.

@@ -6,7 +6,7 @@ import server/verbs { Verbs }
 import ./access { Technician }
 import ./effects
 import ./fields { Label }
-import ./fit { Renames, Verdict }
+import ./fit { Harmed, Problem, Renames, Verdict }
 import ./light_paths { has_light }
 import ./refusals
 import ./state { database, End, State, Strand }
@@ -15,11 +15,23 @@ import ./true_verdict { is_plugged }
 import ./validity
 import ./wiring
 
-pub fn assess(state: State, unit: Label, model: Label, renames: Renames) -> Verdict {
+pub fn assess(
+  state: State,
+  unit: Label,
+  model: Label,
+  renames: Renames,
+  may_harm: Bool,
+) -> Verdict {
   var verdict = assess_wiring(state, unit, model, renames)
   if not verdict.fits { return verdict }
 
   verdict.households = effects.around(state, swapped(state, unit, model, renames), unit)
+  if may_harm { return verdict }
+
+  harmful = verdict.households.filter(effect => effect.is_harmful())
+  verdict.problems =
+    harmful.map(effect => Problem.over_budget(Harmed { household: effect.household }))
+  verdict.fits = harmful.is_empty()
   verdict
 }
 
@@ -65,12 +77,18 @@ fn assess_wiring(state: State, unit: Label, model: Label, renames: Renames) -> V
 }
 
 // The unit keeps its id, its location and its households, and its strands move to the new ports.
-pub fn replace_unit(edit state: State, unit: Label, model: Label, renames: Renames) -> Verdict {
+pub fn replace_unit(
+  edit state: State,
+  unit: Label,
+  model: Label,
+  renames: Renames,
+  may_harm: Bool,
+) -> Verdict {
   // A replacement is made just when the check says that it fits.
   claim if validity.is_valid(old state) {
     succeeds
       == (true_verdict.names_are_known(old state, unit, model, renames)
-        and true_verdict.could_replace(old state, unit, model, renames))
+        and assess(old state, unit, model, renames, may_harm).fits)
   }
 
   claim if succeeds and validity.is_valid(old state) {
@@ -94,7 +112,7 @@ pub fn replace_unit(edit state: State, unit: Label, model: Label, renames: Renam
     validity.all_households_have_terminals(state)
   }
 
-  verdict = assess(state, unit, model, renames)
+  verdict = assess(state, unit, model, renames, may_harm)
   if not verdict.fits { fail refusals.does_not_fit() }
 
   prove every id: Label {
@@ -166,11 +184,19 @@ pub fn add_routes(edit router: http.Router<Text>) {
 }
 
 data Proposal is Json { model: Label, ports: Map<Label, Label> = Map() }
+data Options is http.Query { allow_over_budget: Bool = false }
 
-fn check_replacement(_: Technician, request: Request, id: Label, proposal: Proposal) -> Verdict {
-  database.read(request, state => assess(state, id, proposal.model, Renames {
-    ports: proposal.ports,
-  }))
+fn check_replacement(
+  _: Technician,
+  request: Request,
+  id: Label,
+  proposal: Proposal,
+  options: Options,
+) -> Verdict {
+  renames = Renames { ports: proposal.ports }
+  database.read(request, state => {
+    assess(state, id, proposal.model, renames, may_harm: options.allow_over_budget)
+  })
 }
 
 fn make_replacement(
@@ -178,10 +204,12 @@ fn make_replacement(
   request: Request,
   id: Label,
   proposal: Proposal,
+  options: Options,
 ) -> Response {
+  renames = Renames { ports: proposal.ports }
   database.write(request, technician.caller, (state, _) => {
-    http.json_of(200, replace_unit(edit state, id, proposal.model, Renames {
-      ports: proposal.ports,
-    }))
+    verdict =
+      replace_unit(edit state, id, proposal.model, renames, may_harm: options.allow_over_budget)
+    http.json_of(200, verdict)
   })
 }

@@ -60,10 +60,10 @@ pub spec fn Swap.has_outcome(self, state: State, after: State) -> Bool {
 
 // A household that traces as lit today still does after a replacement that's said to fit. Its light
 // takes the same way, and its loss changes just as the check reported.
-pub proof fn leaves_nobody_dark(state: State, swap: Swap, after: State, id: Label) {
+pub proof fn leaves_nobody_dark(state: State, swap: Swap, after: State, id: Label, may_harm: Bool) {
   require is_valid(state) and swap.has_outcome(state, after)
   claim if state.households.row(id) is some(household) {
-    if replacements.assess(state, swap.unit, swap.model, swap.renames) returns verdict
+    if replacements.assess(state, swap.unit, swap.model, swap.renames, may_harm) returns verdict
         and light.trace_household(state, household) returns today
         and light.trace_household(after, household) returns then {
       if verdict.fits and verdict.paths == swap.paths and today.status is :lit {
