@@ -6,6 +6,7 @@ import ./effects { Effect }
 import ./equipment { Flaw, InnerPath, Model, Port, Role }
 import ./fields { Budget, Label }
 import ./fit { Renames }
+import ./free_ports
 import ./households
 import ./light
 import ./models
@@ -348,6 +349,20 @@ fn Pair.compare_traces(edit self) {
   }
 }
 
+fn Pair.compare_free_ports(self) {
+  (exits, tips) = (@network.light_up().exits, @network.tips())
+  for unit, design in @network.units {
+    names = Set.of(@network.designs[design].sockets.map(socket => socket.0))
+    free = names.keys().filter(port => not tips.any(tip => tip.unit == unit and tip.port == port))
+    found = free_ports.of_unit(@state, unit)
+    expect found.map(each => "{each.port}") == free.sorted()
+    for port in found {
+      glow = exits.get((unit, port.port))
+      expect port.loss_cdb == glow?.loss and port.margin_cdb == glow?.margin()
+    }
+  }
+}
+
 // Makes the cut for real in the plain network, and sees who goes dark.
 fn Pair.compare_cut(edit self) {
   cut = Cut {
@@ -385,6 +400,7 @@ fn work(seed: u64) -> Pair {
     if round % 10 == 0 {
       pair.compare_records()
       pair.compare_traces()
+      pair.compare_free_ports()
       pair.compare_cut()
     }
   }

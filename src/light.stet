@@ -250,6 +250,15 @@ pub fn level_at(state: State, household: Household, edit known: Known) -> Level?
   level.received(installed_model(state, household.unit).budget_cdb)
 }
 
+// The light that leaves a unit by this port, whether or not it holds a strand.
+pub fn level_out_of(state: State, exit: Place, edit known: Known) -> Level? {
+  model = installed_model(state, exit.unit)
+  if model.role is :source { return Level { loss_cdb: 0, budget_cdb: model.budget_cdb } }
+
+  inside = try path_into(model, exit)
+  level_into(state, inside.from, edit known)?.dimmed(inside.loss_cdb)
+}
+
 // The light that enters a unit at `start`.
 fn level_into(state: State, start: Place, edit known: Known) -> Level? {
   claim if is_valid(state) and upstream.is_right(state, old known) {

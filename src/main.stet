@@ -10,6 +10,7 @@ import server/saved_state
 import ./access
 import ./accounts
 import ./cuts
+import ./free_ports
 import ./households
 import ./models
 import ./refusals
@@ -35,6 +36,7 @@ fn add_routes(edit router: http.Router<Text>) {
   traces.add_routes(edit router)
   cuts.add_routes(edit router)
   replacements.add_routes(edit router)
+  free_ports.add_routes(edit router)
   router.health("/healthz", () => true)
 }
 

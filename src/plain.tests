@@ -53,17 +53,20 @@ pub fn Glow.budget(self) -> Int? { @budgets.min() }
 pub fn Glow.margin(self) -> Int? { @budgets.map(budget => budget - @loss).min() }
 fn Glow.excess(self) -> Int { max(0, -(@margin() else 0)) }
 
-// The light at each home that gets any.
-pub fn Network.lit_homes(self) -> Map<Text, Glow> {
-  var lit = Map<Text, Glow>()
-  for tip in @tips() {
-    if @design_of(tip.unit) is some(design) and design.role == "source" {
-      @shine(tip.unit, tip.port, @meet(tip.unit, Glow {}), edit lit)
-    }
+// The light at each home that gets any, and the light that leaves by each (unit, port).
+pub data Lit { homes: Map<Text, Glow> = Map(), exits: Map<(Text, Text), Glow> = Map() }
+
+pub fn Network.light_up(self) -> Lit {
+  var lit = Lit {}
+  for unit, id in @units {
+    if @designs[id].role != "source" { continue }
+    for (port, _) in @designs[id].sockets { @shine(unit, port, @meet(unit, Glow {}), edit lit) }
   }
 
   lit
 }
+
+pub fn Network.lit_homes(self) -> Map<Text, Glow> { @light_up().homes }
 
 fn Network.meet(self, unit: Str, take glow: Glow) -> Glow {
   glow.units.push(unit)
@@ -71,14 +74,15 @@ fn Network.meet(self, unit: Str, take glow: Glow) -> Glow {
   glow
 }
 
-fn Network.shine(self, unit: Str, port: Str, sent: Glow, edit lit: Map<Text, Glow>) {
+fn Network.shine(self, unit: Str, port: Str, sent: Glow, edit lit: Lit) {
+  lit.exits[(unit, port)] = sent
   for _, fiber in @fibers {
     for side, tip in fiber.tips {
       if tip.unit != unit or tip.port != port { continue }
       far = fiber.tips[1 - side]
       glow = @meet(far.unit, Glow { ..sent, loss: sent.loss + fiber.loss })
       for home, terminal in @homes {
-        if terminal == far.unit { lit[home] = glow }
+        if terminal == far.unit { lit.homes[home] = glow }
       }
 
       design = @design_of(far.unit) else panic("the network is sound")
