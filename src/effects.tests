@@ -1,9 +1,10 @@
 import tasks
 import server/scenarios { Reply, TestClient }
 import ./helpers {
-  add_model, add_neighbors, add_strand, example_with_budgets, example, her_loss, hire, log_in,
-  refusal, set_feeder_loss, install_unit, olt_model, one_by_two, ont_model, put_strand, with_server,
+  add_model, add_neighbors, add_strand, example, example_with_budgets, her_loss, hire, install_unit,
+  log_in, olt_model, one_by_two, ont_model, put_strand, refusal, set_feeder_loss, with_server,
 }
+import ./trunk
 
 // Adds the model under a new id, and returns the body that proposes it.
 fn propose(client: TestClient, model: Str) -> Text {
@@ -198,4 +199,12 @@ test "two replacements at the same time can't both spend one margin" with scenar
     expect statuses == (200, 409) or statuses == (409, 200)
     expect admin.get("/traces?margin_below=0").int_at("items.size") == 0
   })
+}
+
+// A test counts CPU time in steps, so this doesn't depend on the machine.
+test "judging every household along a trunk costs only a few passes over it" {
+  state = trunk.build(:source)
+  limits = tasks.Limits { cpu: :total(50ms) }
+  found = tasks.isolated(limits: limits, () => around(state, state, "olt"))
+  expect found.map(effect => effect.household) == trunk.ids("home").sorted()
 }

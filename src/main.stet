@@ -50,6 +50,7 @@ fn main() {
   port = settings.port("PORT") else 8080
   http_config = http.Config {
     max_body: 65_536,
+    max_kept_response: 4 << 20,  // so that a retried replacement can list 20,000 households again
     staff_role: access.admin_rank,
     logged_params: ["id"],
   }

@@ -179,7 +179,12 @@ pub fn add_routes(edit router: http.Router<Text>) {
   // This has room to rename every port of the largest model.
   router.with(http.Options { max_body: 400_000 }, group => {
     group.read("POST /units/:id/replacement-check", check_replacement)
-    group.write("POST /units/:id/replacement", make_replacement)
+
+    // Judging 20,000 households takes half of the second that a change gets by default.
+    group.with(
+      http.Options { cpu: 5s },
+      slow => slow.write("POST /units/:id/replacement", make_replacement),
+    )
   })
 }
 

@@ -1,4 +1,5 @@
 // Runs the built server on the largest model, with every port in use, at the end of a long chain.
+// Then it adds 100,000 households, and replaces a unit that has 20,000 of them behind it.
 // It starts in an empty folder, with the program's path in PROGRAM and its address in URL.
 import exec
 import json
@@ -8,6 +9,7 @@ import web
 
 const outputs = 2047
 const adapters = 500
+const crowd = 100_000
 const most_loss = 10_000
 const password = "a long password"
 
@@ -121,6 +123,54 @@ fn check_answers(api: web.Client) {
   }
 }
 
+// Each of five sources feeds a hub, each hub ten splitters, and each of those 2,000 households.
+fn add_crowd(api: web.Client) {
+  for n in 0..5 {
+    install(api, "olt-{n}", "olt")
+    install(api, "hub-{n}", "splitter")
+    feed(api, "hub-{n}", "olt-{n}", 0)
+  }
+
+  for n in 0..50 {
+    install(api, "ward-{n}", "splitter")
+    feed(api, "ward-{n}", "hub-{n / 10}", n % 10 + 1)
+  }
+
+  _ = tasks.map_index(crowd, max_tasks: 64, i => {
+    install(api, long(i), "ont")
+    feed(api, long(i), "ward-{i / 2000}", i % 2000 + 1)
+    home = json.object().put("id", long(i)).put("name", "Rai").put("unit", long(i))
+    _ = post(api, "/households", home)
+  })
+}
+
+// Only the last source gets a budget, so a list has to pass 80,000 households to find its first.
+fn check_budgets(api: web.Client) {
+  _ = post(api, "/models", model_fields("source", 1).put("id", "weak").put("budget_cdb", most_loss))
+  verdict = post(api, "/units/olt-4/replacement-check", json.object().put("model", "weak"))
+  if verdict.at("problems").items().count() != crowd / 5 { panic("the check's problems are wrong") }
+
+  body = `{"model":"weak"}`
+  swap = web.Request { method: "POST", headers: [("idempotency-key", "swap")], body: :json(body) }
+  made = api.request("/units/olt-4/replacement?allow_over_budget=true", swap)
+  retried = api.request("/units/olt-4/replacement?allow_over_budget=true", swap)
+  if retried.body != made.body { panic("a retry got another reply") }
+  if json.parse(made.body).at("households").items().count() != crowd / 5 {
+    panic("the replacement's list is wrong")
+  }
+
+  page = json.parse(api.get("/traces?margin_below=0&limit=200").body)
+  last = page.at("items").item(199)
+  if last.at("household").text() != long(80_199) or last.at("margin_cdb").int() != -4 * most_loss {
+    panic("the marginal households are wrong")
+  }
+
+  free = json.parse(api.get("/units/hub-4/free-ports").body)
+  if free.at("ports").item(outputs - 11).at("margin_cdb").int() != -most_loss {
+    panic("a free port's margin is wrong")
+  }
+}
+
 fn main() {
   url = settings.url("URL") else panic("URL isn't set")
   var api = web.Client { site: web.site(url) }, server = start()
@@ -148,6 +198,9 @@ fn main() {
   if json.parse(api.get("/strands/ont-0").body).at("a").at("port").text() != long(2) {
     panic("the replacement is lost")
   }
+
+  add_crowd(api)
+  check_budgets(api)
 
   if exec.stop(server, :term, 10s) is not :exited(0) { panic("the server didn't stop cleanly") }
 }
