@@ -6,6 +6,7 @@ import ./fields { Budget, Label, Loss }
 import ./light_paths { brings_light, Chain, lights_unit }
 import ./spread
 import ./state { End, Household, State }
+import ./true_level
 import ./true_trace
 import ./upstream
 import ./validity { is_valid }
@@ -213,6 +214,7 @@ fn lit_ends(state: State, ids: [Label]) -> List<Place> {
 
   var ends = List<Place>(), known = Known()
   for done, id in ids {
+    invariant if is_valid(state) { upstream.is_right(state, known) }
     invariant if is_valid(state) {
       every place: Place {
         ends.has(place)
@@ -246,7 +248,24 @@ pub type Known = Map<Place, Level?>
 
 // The loss and the budget that the household's trace would show.
 pub fn level_at(state: State, household: Household, edit known: Known) -> Level? {
-  level = try level_into(state, inlet(state, household), edit known)
+  claim if is_valid(state) and upstream.is_right(state, old known) {
+    true_level.receives(state, household.unit, result?.loss_cdb, result?.margin())
+  }
+
+  claim if is_valid(state) and upstream.is_right(state, old known) {
+    upstream.is_right(state, known)
+  }
+
+  start = inlet(state, household)
+  prove every chain: Chain {
+    if is_valid(state) and lights_unit(state, household.unit, chain.steps) {
+      chain.steps[0].to == start
+    }
+  } by {
+    light_paths.enters_by_only_port(state, household.unit, start.port, chain.steps)
+  }
+
+  level = try level_into(state, start, edit known)
   level.received(installed_model(state, household.unit).budget_cdb)
 }
 
@@ -262,11 +281,19 @@ pub fn level_out_of(state: State, exit: Place, edit known: Known) -> Level? {
 // The light that enters a unit at `start`.
 fn level_into(state: State, start: Place, edit known: Known) -> Level? {
   claim if is_valid(state) and upstream.is_right(state, old known) {
-    (result is not none) == light_paths.is_lit(state, start) and upstream.is_right(state, known)
+    (result is not none) == light_paths.is_lit(state, start)
+      and true_level.enters(state, start, result, 0)
+      and upstream.is_right(state, known)
   }
 
   (level, way) = walk_back(state, start, known)
-  for place, yet_to_lose in way { known[place] = level?.dimmed(-yet_to_lose) }
+  for place, yet_to_lose in way {
+    invariant if is_valid(state) and upstream.is_right(state, old known) {
+      upstream.is_right(state, known)
+    }
+
+    known[place] = level?.dimmed(-yet_to_lose)
+  }
 
   level
 }
@@ -275,23 +302,13 @@ fn level_into(state: State, start: Place, edit known: Known) -> Level? {
 // each with the loss between it and `start`.
 fn walk_back(state: State, start: Place, known: Known) -> (Level?, Map<Place, Int>) {
   claim if is_valid(state) and upstream.is_right(state, known) {
-    every place: Place {
-      if place == start or result.1.has(place) {
-        light_paths.is_lit(state, place) == (result.0 is not none)
-      }
-    }
+    upstream.is_settled(state, start, result.1, result.0, 0)
   }
 
   var way = Map<Place, Int>(), at = start, lost = 0
+  proof upstream.walk_begins(state, start, way)
   loop {
-    invariant if is_valid(state) {
-      every place: Place {
-        if place == start or way.has(place) {
-          light_paths.is_lit(state, place) == light_paths.is_lit(state, at)
-        }
-      }
-    }
-
+    invariant if is_valid(state) { upstream.is_walk(state, start, way, at, lost) }
     invariant every place: Place {
       if way.has(place) {
         any from: Place {
@@ -300,18 +317,31 @@ fn walk_back(state: State, start: Place, known: Known) -> (Level?, Map<Place, In
       }
     }
 
-    if known.get(at) is some(level) { return (level?.dimmed(lost), way) }
+    if known.get(at) is some(level) {
+      proof upstream.walk_ends(state, start, way, at, lost, level)
+      return (level?.dimmed(lost), way)
+    }
+
     if way.has(at) {
       proof upstream.circle_is_dark(state, way, at)
+      proof upstream.walk_ends(state, start, way, at, lost, none)
       return (none, way)
     }
 
     way[at] = lost
+    prove upstream.passes(state, at, at, 0)
+    prove if is_valid(state) { upstream.is_walk(state, start, way, at, lost) }
     match origin(state, at) {
-      :source(level) => return (level.dimmed(lost), way)
-      :nowhere => return (none, way)
+      :source(level) => {
+        proof upstream.walk_ends(state, start, way, at, lost, level)
+        return (level.dimmed(lost), way)
+      }
+      :nowhere => {
+        proof upstream.walk_ends(state, start, way, at, lost, none)
+        return (none, way)
+      }
       :port(from, loss) => {
-        proof upstream.lit_together(state, from, at)
+        proof upstream.walk_goes_on(state, start, way, at, lost, from, loss)
         at = from
         lost += loss
       }
@@ -325,8 +355,9 @@ type Origin = source(Level) | port(Place, Int) | nowhere
 
 fn origin(state: State, at: Place) -> Origin {
   claim match result {
-    :source(_) => light_paths.is_lit(state, at)
-    :port(from, _) => spread.feeds(state, from, at)
+    :source(level) => true_level.enters(state, at, level, 0)
+    :port(from, loss) => spread.feeds(state, from, at)
+      and (not is_valid(state) or upstream.passes(state, from, at, loss))
     :nowhere => not (is_valid(state) and light_paths.is_lit(state, at))
   }
 
@@ -342,6 +373,7 @@ fn origin(state: State, at: Place) -> Origin {
     return :nowhere
   }
 
+  proof upstream.hop_passes(state, inside, along)
   :port(inside.from, inside.loss_cdb + along.loss_cdb)
 }
 

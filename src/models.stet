@@ -36,6 +36,9 @@ pub fn define(edit state: State, id: Label, take model: Model) {
     state.models.row(id) is some(saved) and identical(saved.value, old model)
   }
 
+  // A new model has no units yet, so it changes no unit's role.
+  claim if succeeds and validity.all_units_have_models(old state) { not has_units(old state, id) }
+
   if model.flaw() is some(flaw) { fail refusals.flawed_model(flaw) }
   if state.models.has(id) { fail refusals.id_taken(id) }
   state.models.insert(id, Frozen.of(model))

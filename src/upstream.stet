@@ -1,14 +1,17 @@
 // Why a walk back from a port can stop as soon as it reaches one whose answer is known.
+import ./budgets { Level }
+import ./fields { Budget }
 import ./light { Known, Place, Step, Trace }
 import ./light_paths { brings_light, Chain, is_lit }
 import ./spread { feeds, is_hop }
 import ./state { State }
+import ./true_level { enters, loss_along, reaches }
 import ./true_trace
 import ./validity { is_valid }
 
 pub spec fn is_right(state: State, known: Known) -> Bool {
   every place: Place {
-    if known.get(place) is some(answer) { (answer is not none) == is_lit(state, place) }
+    if known.get(place) is some(answer) { enters(state, place, answer, 0) }
   }
 }
 
@@ -24,7 +27,7 @@ proof fn comes_through(state: State, from: Place, to: Place, steps: [Step]) {
   }
 }
 
-pub proof fn lit_together(state: State, from: Place, to: Place) {
+proof fn lit_together(state: State, from: Place, to: Place) {
   require feeds(state, from, to)
   claim if is_valid(state) { is_lit(state, from) == is_lit(state, to) }
 
@@ -40,6 +43,141 @@ pub proof fn lit_together(state: State, from: Place, to: Place) {
     }
   } by {
     prove brings_light(state, to, Chain { steps: [along, inside] + chain.steps }.steps)
+  }
+}
+
+// A loss of any size, and a source's budget.
+spec data Beam { loss: Int, budget: Budget? }
+
+// The light at `to` is just the light at `from`, with this much more loss.
+pub spec fn passes(state: State, from: Place, to: Place, loss: Int) -> Bool {
+  opaque
+  is_lit(state, from) == is_lit(state, to) and every beam: Beam {
+    if reaches(state, from, beam.loss, beam.budget) {
+      reaches(state, to, beam.loss + loss, beam.budget)
+    }
+  }
+}
+
+proof fn beam_passes(state: State, from: Place, to: Place, loss: Int, beam: Beam) {
+  require passes(state, from, to, loss) and reaches(state, from, beam.loss, beam.budget)
+  claim reaches(state, to, beam.loss + loss, beam.budget)
+}
+
+pub proof fn hop_passes(state: State, inside: Step, along: Step) {
+  require is_hop(state, inside.from, inside, along, along.to)
+  claim if is_valid(state) {
+    passes(state, inside.from, along.to, inside.loss_cdb + along.loss_cdb)
+  }
+
+  lit_together(state, inside.from, along.to)
+  prove every chain: Chain {
+    if brings_light(state, inside.from, chain.steps) {
+      reaches(
+        state,
+        along.to,
+        loss_along(chain.steps) + inside.loss_cdb + along.loss_cdb,
+        true_trace.budget_at(state, chain.steps[chain.steps.size - 1].from),
+      )
+    }
+  } by {
+    longer = Chain { steps: [along, inside] + chain.steps }
+    prove brings_light(state, along.to, longer.steps)
+    prove loss_along(longer.steps) == loss_along(chain.steps) + inside.loss_cdb + along.loss_cdb
+    prove longer.steps[longer.steps.size - 1] == chain.steps[chain.steps.size - 1]
+  }
+}
+
+proof fn passes_on(state: State, from: Place, by_way_of: Place, to: Place, first: Int, then: Int) {
+  require passes(state, from, by_way_of, first) and passes(state, by_way_of, to, then)
+  claim passes(state, from, to, first + then)
+
+  prove every beam: Beam {
+    if reaches(state, from, beam.loss, beam.budget) {
+      reaches(state, to, beam.loss + first + then, beam.budget)
+    }
+  } by {
+    beam_passes(state, from, by_way_of, first, beam)
+    beam_passes(state, by_way_of, to, then, Beam { ..beam, loss: beam.loss + first })
+  }
+}
+
+// A walk has come back from `start` to `at`, over parts that lose `lost`. Each port in `way` has
+// the loss between it and `start`.
+pub spec fn is_walk(
+  state: State,
+  start: Place,
+  way: Map<Place, Int>,
+  at: Place,
+  lost: Int,
+) -> Bool {
+  opaque
+  passes(state, at, start, lost) and every place: Place {
+    if way.get(place) is some(rest) { passes(state, at, place, lost - rest) }
+  }
+}
+
+pub proof fn walk_begins(state: State, start: Place, way: Map<Place, Int>) {
+  require way.is_empty()
+  claim is_walk(state, start, way, start, 0)
+}
+
+pub proof fn walk_goes_on(
+  state: State,
+  start: Place,
+  way: Map<Place, Int>,
+  at: Place,
+  lost: Int,
+  from: Place,
+  loss: Int,
+) {
+  claim if is_walk(state, start, way, at, lost) and passes(state, from, at, loss) {
+    is_walk(state, start, way, from, lost + loss)
+  }
+
+  if is_walk(state, start, way, at, lost) and passes(state, from, at, loss) {
+    passes_on(state, from, at, start, loss, lost)
+    prove every place: Place {
+      if way.get(place) is some(rest) { passes(state, from, place, lost + loss - rest) }
+    } by {
+      passes_on(state, from, at, place, loss, lost - way[place])
+    }
+  }
+}
+
+// `level` enters at `start` once it has lost `more`, and at each port in `way` that much sooner.
+pub spec fn is_settled(
+  state: State,
+  start: Place,
+  way: Map<Place, Int>,
+  level: Level?,
+  more: Int,
+) -> Bool {
+  enters(state, start, level, more) and every place: Place {
+    if way.get(place) is some(rest) { enters(state, place, level, more - rest) }
+  }
+}
+
+pub proof fn walk_ends(
+  state: State,
+  start: Place,
+  way: Map<Place, Int>,
+  at: Place,
+  lost: Int,
+  level: Level?,
+) {
+  claim if is_walk(state, start, way, at, lost) and enters(state, at, level, 0) {
+    is_settled(state, start, way, level, lost)
+  }
+
+  if is_walk(state, start, way, at, lost) and enters(state, at, level, 0) and level is some(found) {
+    beam = Beam { loss: found.loss_cdb, budget: found.budget_cdb }
+    beam_passes(state, at, start, lost, beam)
+    prove every place: Place {
+      if way.get(place) is some(rest) { enters(state, place, level, lost - rest) }
+    } by {
+      beam_passes(state, at, place, lost - way[place], beam)
+    }
   }
 }
 
