@@ -1,8 +1,13 @@
 // What replacing a unit does to the households whose light meets it.
 import json { Json }
 import ./fields { Label }
-import ./light { Known }
+import ./light { Known, Place }
+import ./light_paths { brings_light, Chain }
+import ./spread
 import ./state { State }
+import ./true_effects
+import ./upstream
+import ./validity { is_valid }
 
 // A household that's dark today has no `loss_cdb`.
 pub data Effect {
@@ -25,10 +30,20 @@ pub fn Effect.is_harmful(self) -> Bool {
 
 // Has each household whose light starts at, crosses or ends at the unit in `after`, in order of id.
 pub fn around(today: State, after: State, unit: Label) -> List<Effect> {
-  strands = after.strands.all_with_key(it => it.unit, unit).keys()
-  ids = light.households_behind(after, strands)
+  claim if is_valid(today) and is_valid(after) {
+    true_effects.lists_all(today, after, unit, result)
+  }
+
+  ids = households_meeting(after, unit)
   var found = List<Effect>(), known_today = Known(), known_after = Known()
-  for id in ids {
+  for done, id in ids {
+    invariant found.size == done and every i in 0..done { found[i].household == ids[i] }
+    invariant if is_valid(today) and is_valid(after) {
+      upstream.is_right(today, known_today)
+        and upstream.is_right(after, known_after)
+        and every effect in found { true_effects.is_true(today, after, effect) }
+    }
+
     household = after.households.get(id) else panic("it has just been found")
     level = light.level_at(today, household, edit known_today)
     new_level = light.level_at(after, household, edit known_after) else panic("light has led to it")
@@ -42,4 +57,25 @@ pub fn around(today: State, after: State, unit: Label) -> List<Effect> {
   }
 
   found
+}
+
+fn households_meeting(state: State, unit: Label) -> List<Label> {
+  claim if is_valid(state) {
+    every id: Label {
+      result.has(id)
+        == (state.households.row(id) is some(household)
+          and true_effects.meets(state, household.unit, unit))
+    }
+  }
+
+  strands = state.strands.all_with_key(it => it.unit, unit).keys()
+  prove every place: Place, chain: Chain {
+    if brings_light(state, place, chain.steps) {
+      every step in chain.steps {
+        spread.is_along_any(step, strands) == true_effects.is_strand_of(step, unit)
+      }
+    }
+  }
+
+  light.households_behind(state, strands)
 }

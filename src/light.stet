@@ -50,6 +50,15 @@ pub fn trace_household(state: State, household: Household) -> Trace {
     }
   }
 
+  claim if is_valid(state) {
+    true_level.receives(state, household.unit, result.loss_cdb, result.margin_cdb)
+      and every loss: Int?, margin: Int? {
+        if true_level.receives(state, household.unit, loss, margin) {
+          loss == result.loss_cdb and margin == result.margin_cdb
+        }
+      }
+  }
+
   start = inlet(state, household)
   found = trace(state, start)
   prove every chain: Chain {

@@ -10,6 +10,7 @@ import ./fit { Harmed, Problem, Renames, Verdict }
 import ./light_paths { has_light }
 import ./refusals
 import ./state { database, End, State, Strand }
+import ./true_effects
 import ./true_replacement { Swap }
 import ./true_verdict { is_plugged }
 import ./validity
@@ -22,10 +23,31 @@ pub fn assess(
   renames: Renames,
   may_harm: Bool,
 ) -> Verdict {
+  claim succeeds == true_verdict.names_are_known(state, unit, model, renames)
+  claim if succeeds and validity.is_valid(state) {
+    result.fits
+        == (true_verdict.could_replace(state, unit, model, renames)
+          and (may_harm or true_effects.harms_nobody(result.households)))
+      and true_verdict.lists_kept_paths(state, unit, model, renames, result.paths)
+  }
+
+  claim if succeeds and validity.is_valid(state) {
+    if true_verdict.could_replace(state, unit, model, renames) {
+      true_effects.lists_all(state, swapped(state, unit, model, renames), unit, result.households)
+    } else {
+      result.households.is_empty()
+    }
+  }
+
   var verdict = assess_wiring(state, unit, model, renames)
   if not verdict.fits { return verdict }
 
-  verdict.households = effects.around(state, swapped(state, unit, model, renames), unit)
+  after = swapped(state, unit, model, renames)
+  prove if validity.is_valid(state) { validity.is_valid(after) } by {
+    true_replacement.stays_valid(state, Swap { unit, model, renames, paths: verdict.paths }, after)
+  }
+
+  verdict.households = effects.around(state, after, unit)
   if may_harm { return verdict }
 
   harmful = verdict.households.filter(effect => effect.is_harmful())
@@ -99,6 +121,14 @@ pub fn replace_unit(
     Swap { unit, model, renames, paths: result.paths }.has_outcome(old state, state)
   }
 
+  // It does and reports just what the check tried out.
+  claim if succeeds {
+    identical(state, swapped(old state, unit, model, renames))
+      and result == assess(old state, unit, model, renames, may_harm)
+  }
+
+  claim if fails { identical(state, old state) }
+
   // Nobody is left in the dark.
   claim if validity.is_valid(old state) {
     every id: Label {
@@ -134,7 +164,7 @@ pub fn replace_unit(
 }
 
 // The network as it would be. A copy shares the rows that it doesn't change, so this is cheap.
-fn swapped(state: State, unit: Label, model: Label, renames: Renames) -> State {
+pub fn swapped(state: State, unit: Label, model: Label, renames: Renames) -> State {
   var after = copy state
   swap_in(edit after, unit, model, renames)
   after
@@ -211,6 +241,8 @@ fn make_replacement(
   proposal: Proposal,
   options: Options,
 ) -> Response {
+  claim before replace_unit(_, _, _, _, may_harm) { may_harm == options.allow_over_budget }
+
   renames = Renames { ports: proposal.ports }
   database.write(request, technician.caller, (state, _) => {
     verdict =

@@ -115,7 +115,7 @@ pub proof fn keeps_light(state: State, swap: Swap, after: State, unit: Label) {
   }
 }
 
-proof fn stays_valid(state: State, swap: Swap, after: State) {
+pub proof fn stays_valid(state: State, swap: Swap, after: State) {
   require is_valid(state) and swap.fits(state) and swap.has_outcome(state, after)
   claim is_valid(after)
 

@@ -1,0 +1,148 @@
+// What makes a replacement's list of households true, in terms of the stored rows alone, and why
+// the traces then agree with it.
+import ./effects { Effect }
+import ./fields { Label }
+import ./fit { Verdict }
+import ./light { Step, Trace }
+import ./light_paths { Chain, has_light, lights_unit }
+import ./replacements
+import ./state { State }
+import ./true_level { receives }
+import ./true_replacement { Swap }
+import ./true_trace { is_along_strand, is_inside_unit }
+import ./validity { is_valid }
+
+pub spec fn is_strand_of(step: Step, unit: Label) -> Bool {
+  step.strand is not none and (step.from.unit == unit or step.to.unit == unit)
+}
+
+// The terminal's light starts at, crosses or ends at the unit.
+pub spec fn meets(state: State, terminal: Label, unit: Label) -> Bool {
+  any chain: Chain {
+    lights_unit(state, terminal, chain.steps)
+      and any step in chain.steps { is_strand_of(step, unit) }
+  }
+}
+
+pub spec fn is_true(today: State, after: State, effect: Effect) -> Bool {
+  after.households.row(effect.household) is some(household)
+    and receives(today, household.unit, effect.loss_cdb, effect.margin_cdb)
+    and receives(after, household.unit, effect.new_loss_cdb, effect.new_margin_cdb)
+}
+
+pub spec fn lists_all(today: State, after: State, unit: Label, listed: [Effect]) -> Bool {
+  opaque
+  (every effect in listed { is_true(today, after, effect) }) and every id: Label {
+    (any effect in listed { effect.household == id })
+      == (after.households.row(id) is some(household) and meets(after, household.unit, unit))
+  }
+}
+
+// How far over budget a household with this margin is.
+pub spec fn excess(margin: Int?) -> Int {
+  if margin is some(left) and left < 0 { -left } else { 0 }
+}
+
+pub spec fn harms_nobody(listed: [Effect]) -> Bool {
+  every effect in listed {
+    effect.loss_cdb is none or excess(effect.new_margin_cdb) <= excess(effect.margin_cdb)
+  }
+}
+
+// Each item for the household has what its two traces show. If there's none, they show the same.
+spec fn foretells(listed: [Effect], id: Label, today: Trace, then: Trace) -> Bool {
+  (every effect in listed {
+    if effect.household == id {
+      effect.loss_cdb == today.loss_cdb
+        and effect.margin_cdb == today.margin_cdb
+        and effect.new_loss_cdb == then.loss_cdb
+        and effect.new_margin_cdb == then.margin_cdb
+    }
+  })
+    and ((any effect in listed { effect.household == id })
+      or (then.loss_cdb == today.loss_cdb and then.margin_cdb == today.margin_cdb))
+}
+
+// A check foretells every household's trace, even if it finds some harmed. And unless harm is
+// allowed, one that fits puts no lit household over budget, or further over.
+pub proof fn traces_agree(state: State, swap: Swap, may_harm: Bool, id: Label) {
+  require is_valid(state) and swap.fits(state)
+  claim if state.households.row(id) is some(household) {
+    if replacements.assess(state, swap.unit, swap.model, swap.renames, may_harm) returns verdict
+        and replacements.swapped(state, swap.unit, swap.model, swap.renames) returns after
+        and light.trace_household(state, household) returns today
+        and light.trace_household(after, household) returns then {
+      foretells(verdict.households, id, today, then)
+        and if verdict.fits and not may_harm and today.status is :lit {
+          excess(then.margin_cdb) <= excess(today.margin_cdb)
+        } else {
+          true
+        }
+    }
+  }
+
+  if state.households.row(id) is some(household) {
+    prove every after: State {
+      if swap.has_outcome(state, after) { is_valid(after) }
+    } by {
+      true_replacement.stays_valid(state, swap, after)
+    }
+
+    prove every after: State, loss: Int?, margin: Int? {
+      if swap.has_outcome(state, after)
+          and not meets(after, household.unit, swap.unit)
+          and receives(after, household.unit, loss, margin) {
+        receives(state, household.unit, loss, margin)
+      }
+    } by {
+      is_untouched(state, swap, after, household.unit, loss, margin)
+    }
+  }
+}
+
+proof fn is_untouched(
+  state: State,
+  swap: Swap,
+  after: State,
+  terminal: Label,
+  loss: Int?,
+  margin: Int?,
+) {
+  require swap.fits(state) and swap.has_outcome(state, after)
+  require not meets(after, terminal, swap.unit) and receives(after, terminal, loss, margin)
+  claim receives(state, terminal, loss, margin)
+
+  if has_light(state, terminal) { true_replacement.keeps_light(state, swap, after, terminal) }
+  prove every chain: Chain {
+    if lights_unit(after, terminal, chain.steps) {
+      lights_unit(state, terminal, chain.steps)
+        and chain.steps[0].to.unit != swap.unit
+        and chain.steps[chain.steps.size - 1].from.unit != swap.unit
+    }
+  } by {
+    path_was_there(state, swap, after, terminal, chain.steps)
+  }
+}
+
+proof fn path_was_there(state: State, swap: Swap, after: State, terminal: Label, steps: [Step]) {
+  require swap.has_outcome(state, after) and lights_unit(after, terminal, steps)
+  require every step in steps { not is_strand_of(step, swap.unit) }
+  claim lights_unit(state, terminal, steps)
+  claim steps[0].to.unit != swap.unit and steps[steps.size - 1].from.unit != swap.unit
+
+  prove every i in 0..steps.size {
+    if i % 2 == 0 {
+      steps[i].from.unit != swap.unit and steps[i].to.unit != swap.unit
+    }
+  }
+
+  prove every i in 0..steps.size {
+    if i % 2 == 0 { is_along_strand(state, steps[i]) }
+  }
+
+  prove every i in 0..steps.size {
+    if i % 2 == 1 { is_inside_unit(state, steps[i]) }
+  } by {
+    prove steps[i - 1].from.unit != swap.unit
+  }
+}
