@@ -8,6 +8,10 @@ import ./equipment { Connectors }
 import ./fields { Label }
 import ./light { Known, Place }
 import ./state { database, State }
+import ./true_drop
+import ./true_trace
+import ./upstream
+import ./validity { is_valid, model_of }
 
 // It has no loss if no light leaves by it. Its margin goes by the source's budget alone.
 pub data FreePort { port: Label, accepts: Connectors, loss_cdb: Int?, margin_cdb: Int? }
@@ -15,10 +19,36 @@ pub FreePort is Json { writes_null = true }
 
 // Returns the ports that hold no strand, in order of name.
 pub fn of_unit(state: State, unit: Label) -> List<FreePort> {
+  claim succeeds == (model_of(state, unit) is not none)
+  claim if succeeds and model_of(state, unit) is some(found) {
+    every port: Label {
+      (any free in result { free.port == port })
+        == (found.ports.has(port) and true_trace.is_unplugged(state, Place { unit, port }))
+    }
+  }
+
+  claim if succeeds and is_valid(state) {
+    every free in result {
+      true_drop.offers(state, Place { unit, port: free.port }, free.loss_cdb, free.margin_cdb)
+    }
+  }
+
   model = error.found(state.model_of(unit))
-  names = model.ports.keys().filter(port => state.strand_in(unit, port) is none).sorted()
+  names = model.ports.keys().filter(port => is_free(state, unit, port)).sorted()
+  prove every port: Label {
+    names.has(port)
+      == (model.ports.has(port) and true_trace.is_unplugged(state, Place { unit, port }))
+  }
+
   var ports = List<FreePort>(), known = Known()
-  for port in names {
+  for done, port in names {
+    invariant ports.size == done and every i in 0..done { ports[i].port == names[i] }
+    invariant if is_valid(state) {
+      upstream.is_right(state, known) and every free in ports {
+        true_drop.offers(state, Place { unit, port: free.port }, free.loss_cdb, free.margin_cdb)
+      }
+    }
+
     level = light.level_out_of(state, Place { unit, port }, edit known)
     ports.push(FreePort {
       port,
@@ -29,6 +59,12 @@ pub fn of_unit(state: State, unit: Label) -> List<FreePort> {
   }
 
   ports
+}
+
+fn is_free(state: State, unit: Label, port: Label) -> Bool {
+  claim result == true_trace.is_unplugged(state, Place { unit, port })
+
+  state.strand_in(unit, port) is none
 }
 
 pub fn add_routes(edit router: http.Router<Text>) { router.read("GET /units/:id/free-ports", list) }

@@ -6,6 +6,7 @@ import ./fields { Budget, Label, Loss }
 import ./light_paths { brings_light, Chain, lights_unit }
 import ./spread
 import ./state { End, Household, State }
+import ./true_drop
 import ./true_level
 import ./true_trace
 import ./upstream
@@ -280,6 +281,14 @@ pub fn level_at(state: State, household: Household, edit known: Known) -> Level?
 
 // The light that leaves a unit by this port, whether or not it holds a strand.
 pub fn level_out_of(state: State, exit: Place, edit known: Known) -> Level? {
+  claim if is_valid(state) and upstream.is_right(state, old known) {
+    true_drop.offers(state, exit, result?.loss_cdb, result?.margin())
+  }
+
+  claim if is_valid(state) and upstream.is_right(state, old known) {
+    upstream.is_right(state, known)
+  }
+
   model = installed_model(state, exit.unit)
   if model.role is :source { return Level { loss_cdb: 0, budget_cdb: model.budget_cdb } }
 

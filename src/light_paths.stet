@@ -9,7 +9,7 @@ import ./validity { is_valid, model_of }
 // Any number of steps. A plain list would limit it.
 pub spec data Chain { steps: List<Step> }
 
-spec fn is_source(state: State, unit: Label) -> Bool {
+pub spec fn is_source(state: State, unit: Label) -> Bool {
   model_of(state, unit) is some(model) and model.role is :source
 }
 
