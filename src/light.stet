@@ -324,7 +324,6 @@ fn walk_back(state: State, start: Place, known: Known) -> (Level?, Map<Place, In
   }
 
   var way = Map<Place, Int>(), at = start, lost = 0
-  proof upstream.walk_begins(state, start, way)
   loop {
     invariant if is_valid(state) { upstream.is_walk(state, start, way, at, lost) }
     invariant every place: Place {

@@ -88,10 +88,8 @@ proof fn light_goes_on(state: State, after: State, drop: Step, shown: Int, budge
     }
   } by {
     path_stays(state, after, inside.from, chain.steps)
-    prove is_inside_unit(after, inside)
     longer = Chain { steps: [drop, inside] + chain.steps }
     prove lights_unit(after, drop.to.unit, longer.steps)
-    prove loss_along(longer.steps) == loss_along(chain.steps) + inside.loss_cdb + drop.loss_cdb
   }
 }
 

@@ -131,18 +131,6 @@ proof fn path_was_there(state: State, swap: Swap, after: State, terminal: Label,
   claim steps[0].to.unit != swap.unit and steps[steps.size - 1].from.unit != swap.unit
 
   prove every i in 0..steps.size {
-    if i % 2 == 0 {
-      steps[i].from.unit != swap.unit and steps[i].to.unit != swap.unit
-    }
-  }
-
-  prove every i in 0..steps.size {
     if i % 2 == 0 { is_along_strand(state, steps[i]) }
-  }
-
-  prove every i in 0..steps.size {
-    if i % 2 == 1 { is_inside_unit(state, steps[i]) }
-  } by {
-    prove steps[i - 1].from.unit != swap.unit
   }
 }

@@ -59,11 +59,6 @@ pub spec fn passes(state: State, from: Place, to: Place, loss: Int) -> Bool {
   }
 }
 
-proof fn beam_passes(state: State, from: Place, to: Place, loss: Int, beam: Beam) {
-  require passes(state, from, to, loss) and reaches(state, from, beam.loss, beam.budget)
-  claim reaches(state, to, beam.loss + loss, beam.budget)
-}
-
 pub proof fn hop_passes(state: State, inside: Step, along: Step) {
   require is_hop(state, inside.from, inside, along, along.to)
   claim if is_valid(state) {
@@ -88,20 +83,6 @@ pub proof fn hop_passes(state: State, inside: Step, along: Step) {
   }
 }
 
-proof fn passes_on(state: State, from: Place, by_way_of: Place, to: Place, first: Int, then: Int) {
-  require passes(state, from, by_way_of, first) and passes(state, by_way_of, to, then)
-  claim passes(state, from, to, first + then)
-
-  prove every beam: Beam {
-    if reaches(state, from, beam.loss, beam.budget) {
-      reaches(state, to, beam.loss + first + then, beam.budget)
-    }
-  } by {
-    beam_passes(state, from, by_way_of, first, beam)
-    beam_passes(state, by_way_of, to, then, Beam { ..beam, loss: beam.loss + first })
-  }
-}
-
 // A walk has come back from `start` to `at`, over parts that lose `lost`. Each port in `way` has
 // the loss between it and `start`.
 pub spec fn is_walk(
@@ -117,11 +98,6 @@ pub spec fn is_walk(
   }
 }
 
-pub proof fn walk_begins(state: State, start: Place, way: Map<Place, Int>) {
-  require way.is_empty()
-  claim is_walk(state, start, way, start, 0)
-}
-
 pub proof fn walk_goes_on(
   state: State,
   start: Place,
@@ -133,15 +109,6 @@ pub proof fn walk_goes_on(
 ) {
   claim if is_walk(state, start, way, at, lost) and passes(state, from, at, loss) {
     is_walk(state, start, way, from, lost + loss)
-  }
-
-  if is_walk(state, start, way, at, lost) and passes(state, from, at, loss) {
-    passes_on(state, from, at, start, loss, lost)
-    prove every place: Place {
-      if way.get(place) is some(rest) { passes(state, from, place, lost + loss - rest) }
-    } by {
-      passes_on(state, from, at, place, loss, lost - way[place])
-    }
   }
 }
 
@@ -168,16 +135,6 @@ pub proof fn walk_ends(
 ) {
   claim if is_walk(state, start, way, at, lost) and enters(state, at, level, 0) {
     is_settled(state, start, way, level, lost)
-  }
-
-  if is_walk(state, start, way, at, lost) and enters(state, at, level, 0) and level is some(found) {
-    beam = Beam { loss: found.loss_cdb, budget: found.budget_cdb }
-    beam_passes(state, at, start, lost, beam)
-    prove every place: Place {
-      if way.get(place) is some(rest) { enters(state, place, level, lost - rest) }
-    } by {
-      beam_passes(state, at, place, lost - way[place], beam)
-    }
   }
 }
 
