@@ -31,6 +31,8 @@ None.
   strand's end fits if its kind is on that list. No kinds are built in.
 - A request's body may have 64 KiB, so a cut can name about 970 ids of the longest kind. A
   replacement may have 400 KB, and a model 4 MB.
+- A write that's retried with its `idempotency-key` gets the first reply if that was within 4 MiB,
+  which has room for a replacement's 20,000 households. Otherwise it gets 409 `already_done`.
 - A list whose `from` isn't a `next` that the service gave may start again at the first page.
 - One part loses from 0 to 100 dB, so there are no amplifiers. A strand's loss includes its
   connectors, and no loss depends on the wavelength or the direction.
@@ -59,7 +61,8 @@ None.
   Its margin is that budget less its loss, and below zero it's over budget.
 - A household that's over budget is still lit, and a cut still lists it. Budgets refuse nothing but
   a replacement, so an edit of a strand or a model may put a household over.
-- `margin_below` never lists a household that has no margin. An empty value gets 400.
+- `margin_below` never lists a household that has no margin. An empty value gets 400, and so does
+  one that doesn't fit in 64 bits.
 - A free port's margin goes by its source's budget alone, so a terminal may leave less to spare.
 - A cut doesn't list a household that's dark already. A unit that fails cuts all of its strands. An
   unknown id is refused.

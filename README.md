@@ -2,8 +2,9 @@
 
 An HTTP service for a broadband cooperative. Engineers describe each model of equipment by its
 ports and inner paths, and technicians record the installed units and the strands between them. The
-service traces each household's light back to its source, totals the loss, lists who a cut would
-affect, and checks whether another model could replace a unit.
+service traces each household's light back to its source, totals the loss and judges it against the
+optics' budget. It lists who a cut would affect, checks whether another model could replace a unit,
+and shows how much loss a new drop can afford.
 
 ## Running it
 
@@ -69,6 +70,26 @@ api /cut-check --json '{"strands":["feeder"]}'    # Maya Gurung
 api /units/pole-7/replacement-check --json '{"model":"pigtail","ports":{"in":"tail","out1":"plug"}}'
 ```
 
+## Budgets
+
+A source or a terminal model may have a `budget_cdb`, which is the most loss that its optics work
+with. A lit household's budget is the smaller of the two, or the only one given, and its margin is
+that less its loss. Below zero it's over budget, though it still traces as `lit`. To go on with the
+example:
+
+```sh
+api /models/olt -X PUT --json '{"role":"source","ports":{"pon":{"accepts":["sc-upc"]}},"budget_cdb":2800}'
+api '/traces?margin_below=2200'    # 1042, with a margin of 2800 - 608 = 2192
+api /units/pole-7/free-ports       # out2, with a loss of 575 and a margin of 2225
+```
+
+A replacement doesn't fit if it would put a lit household over budget, or further over. In an
+emergency, add `?allow_over_budget=true`. A free port's margin goes by the source's budget alone, so
+allow for a terminal that has a smaller one.
+
+Models that were saved before there were budgets have none. Once you've given one a budget, a
+version from before then won't open the data.
+
 ## Routes
 
 An engineer may do all that a technician may, and an admin all that an engineer may.
@@ -79,14 +100,15 @@ An engineer may do all that a technician may, and an admin all that an engineer 
 | `POST /logout`, `POST /password` | technician | The second takes `old_password`, `new_password` |
 | `GET`, `POST /staff`; `DELETE /staff/:id` | admin | `name`, `password`, `job` (`technician` or `engineer`) |
 | `GET /models`, `GET /models/:id` | technician | |
-| `POST /models`; `PUT`, `DELETE /models/:id` | engineer | `id`, `description`, `role`, `ports`, `paths`. A PUT also takes `?remove_paths=true` |
+| `POST /models`; `PUT`, `DELETE /models/:id` | engineer | `id`, `description`, `role`, `ports`, `paths`, `budget_cdb`. A PUT also takes `?remove_paths=true` |
 | `GET`, `POST /units`; `GET`, `PATCH`, `DELETE /units/:id` | technician | `id`, `model`, `location`. A PATCH takes just `location` |
 | `GET`, `POST /strands`; `GET`, `PUT`, `DELETE /strands/:id` | technician | `id`, `a`, `b`, `loss_cdb`, `note` |
 | `GET`, `POST /households`; `GET`, `PUT`, `DELETE /households/:id` | technician | `id`, `name`, `contact`, `unit` |
-| `GET /households/:id/trace` | technician | Gives `status`, `loss_cdb`, `ends_at`, and the `steps` from the household back |
-| `GET /traces` | technician | Gives the same for every household, without the steps |
+| `GET /households/:id/trace` | technician | Gives `status`, `loss_cdb`, `budget_cdb`, `margin_cdb`, `ends_at`, and the `steps` from the household back |
+| `GET /traces` | technician | Gives the same for every household, without the steps. `?margin_below=N` keeps those with a margin less than N |
+| `GET /units/:id/free-ports` | technician | Gives the `ports` that hold no strand, each with `port`, `accepts`, and the `loss_cdb` and `margin_cdb` of any light that leaves by it |
 | `POST /cut-check` | technician | `strands`, `units`. It gives the `households` that would go dark |
-| `POST /units/:id/replacement-check` | technician | `model`, and `ports` from old names to new. It gives `fits`, `problems`, and the old and new loss of the `paths` in use |
+| `POST /units/:id/replacement-check` | technician | `model`, and `ports` from old names to new. It gives `fits`, `problems`, the old and new loss of the `paths` in use, and the old and new loss and margin of the `households` whose light would meet the unit. It also takes `?allow_over_budget=true` |
 | `POST /units/:id/replacement` | technician | The same. If the model fits, it swaps it in and moves the strands |
 | `GET /healthz` | anyone | |
 
@@ -94,7 +116,7 @@ An engineer may do all that a technician may, and an admin all that an engineer 
 - A trace's `status` is `lit`, or says what's at `ends_at`: `unplugged` (no strand), `dead_end`
   (no inner path leads there, as in a splitter that's the wrong way round) or `looped`.
 - A replacement's problems are `different_role`, `missing_port`, `wrong_connector`, `shared_port`
-  and `missing_path`.
+  and `missing_path`. If it has none of those, it has `over_budget` for each `household` it harms.
 - A PUT takes the whole record without its `id`.
 - A PUT of a model gets 409 `path_in_use` if it drops or reverses an inner path that has a strand in
   both ports on some unit, or makes such a path one-way. To correct a path that was entered wrongly,
@@ -116,8 +138,8 @@ the rules in NOTES.md.
   of a model that has units, or leave a unit without its model or a household without a terminal.
 - **Valid work is accepted.** Adding or deleting a model, a unit, a strand or a household, and
   editing any of them but a unit, is refused just when it would break one of those rules, when the
-  model's ports or paths don't suit each other or its role, or when the id is taken or unknown, and
-  in the one case below. Otherwise the row is saved as it was given, or is gone.
+  model's ports, paths or budget don't suit each other or its role, or when the id is taken or
+  unknown, and in the one case below. Otherwise the row is saved as it was given, or is gone.
 - **Paths in use (10).** Without `remove_paths`, an edit of a model is also refused just when light
   could no longer cross a path in use in each direction that it can today. Such an edit, if it's
   accepted, leaves every lit household lit. An edit that's refused changes nothing.
@@ -125,21 +147,31 @@ the rules in NOTES.md.
   recorded losses, from a port of the household's unit. If it's `lit`, it ends at a source and its
   loss is exactly their sum. Otherwise it has no loss, and the reason that it gives is true of the
   port where it stops. It misses no source: if any path brings the household light, the trace is
-  `lit` and is that path.
+  `lit` and is that path. A `lit` trace's budget is the smaller of its source's and its terminal's,
+  or the only one given, and its margin is that less its loss. Any other trace has neither.
 - **Cuts (5).** A household is listed just when it traces as `lit` today, and wouldn't once the
   cut's strands, and those of its units, were gone. A cut that names something is refused just when
   one of its ids is unknown.
 - **Replacements (6).** A model is said to fit just when it has the same role, gives every strand in
-  the unit a port of its own that accepts it, and keeps every inner path between two ports in use.
+  the unit a port of its own that accepts it, and keeps every inner path between two ports in use,
+  and, without `allow_over_budget`, puts no lit household over budget or further over (12).
   The replacement is made just then, and changes only the unit's model and its strands' ports. The
   check lists just the paths in use that both models have, with their true old and new losses.
   Afterward every household that was `lit` still is, along the same strands, and its loss has
   changed by just what the check listed for the paths that it takes.
+- **A replacement's households (13).** If the role, ports and paths fit, the check lists just the
+  households whose light would then start at, cross or end at the unit. Their old and new losses and
+  margins are what their traces show before and after, and no other household's loss or margin
+  changes. Otherwise it lists none.
+- **Free ports (14).** A unit's list has just its ports that hold no strand, with the true loss and
+  margin of the light that leaves by each, or none if it's dark. If a terminal is joined straight to
+  a lit one, and nothing is edited or deleted meanwhile, its households have exactly that loss plus
+  the new strand's.
 - **Strangers (part of 7).** Every route but `POST /login` and `GET /healthz` needs a sign-in.
 
 Where the proofs stop:
-- The proofs about accepted work, paths in use, traces, cuts and replacements are of the functions
-  that the handlers call. Reading the request and writing the reply are only tested.
+- The proofs about accepted work, paths in use, traces, cuts, replacements and free ports are of the
+  functions that the handlers call. Reading the request and writing the reply are only tested.
 - They cover the calls that return. That a trace or a cut always finishes, without a panic, is only
   tested.
 - They rely on the records being as the first point says. That's proved of a new server and of every
@@ -151,9 +183,11 @@ This is checked on every change, and isn't proved: only an engineer or an admin 
 The rules about the records are checked on every change too, as well as being proved.
 
 These are only tested:
-- That a cut lists each household once and in order, that a replacement lists each path once, and
-  which `problems` it gives.
-- That a cut along a trunk costs about one pass over it, however many units or strands it names.
+- That a cut or a replacement lists each household once and in order, that a replacement lists each
+  path once, and which `problems` it gives.
+- Which households `margin_below` lists, and its pages. The order of free ports, and their `accepts`.
+- That a cut along a trunk costs about one pass over it, however many units or strands it names, and
+  that judging a replacement's households costs a few.
 - Changing a unit's location, and that a change other than a replacement leaves other rows alone.
 - Which refusal an edit of a model gets, and which path and unit its message names.
 - Which admin may remove which, that a removed one is shut out, and that the last one stays (11).
@@ -163,12 +197,17 @@ These are only tested:
 
 In case a claim says the wrong thing, the service is also compared with a slow, plain network. The
 random work adds, edits and deletes every kind of record, draws flawed models, and compares the
-refusals, the rows, the traces, the cuts and a replacement's losses. Random restarts and removals
-compare the admins with a plain list.
+refusals, the rows, the traces, the cuts, the free ports, and a replacement's losses and margins.
+Random restarts and removals compare the admins with a plain list.
 
 With 100,000 households on four cores, it used 90 MB. A trace took under a millisecond, a cut of
 the whole network 0.5 s, and an edit of the model that every household used 0.4 s. On a trunk of
 288 fibers, a cut that named all 500 of its closures took 1 s.
+
+With 100,000 households that had the longest ids, behind 2,047-way splitters and trunks of 500 units,
+it used about 200 MB. A check or a replacement with 20,000 of them behind the unit took under 0.5 s.
+Other writes wait for a replacement, and it's refused with `over_cpu` after 5 s. A page of
+`margin_below` that had to pass over every household took about 1 s.
 
 An edit of a model checks all of its units and their strands, and is refused with `over_cpu` if that
 takes over a second. That happened with 600,000 units of one model, and with 345,000 strands between
