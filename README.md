@@ -205,7 +205,7 @@ the whole network 0.5 s, and an edit of the model that every household used 0.4 
 288 fibers, a cut that named all 500 of its closures took 1 s.
 
 With 100,000 households that had the longest ids, behind 2,047-way splitters and trunks of 500 units,
-it used about 200 MB. A check or a replacement with 20,000 of them behind the unit took under 0.5 s.
+it used about 200 MB. A check or a replacement with 20,000 of them behind the unit took about 0.5 s.
 Other writes wait for a replacement, and it's refused with `over_cpu` after 5 s. A page of
 `margin_below` that had to pass over every household took about 1 s.
 
