@@ -39,12 +39,17 @@ fn set_up_colleagues(name: Str) -> Customer {
   expect engineer.post("/models", "\{\"id\":\"{name}\",{model}").status() == 201
   expect engineer.put("/models/{name}", "\{{model}").status() == 200
   expect engineer.put("/models/{name}?remove_paths=true", "\{{model}").status() == 200
+  expect helpers.install_unit(technician, "{name}-stray", "ont").status() == 201
+  expect technician.patch("/units/{name}-stray", `{"location":"the store"}`).status() == 200
+  expect technician.delete("/units/{name}-stray").status() == 204
   for unit in [name, "{name}-spare"] {
     expect helpers.install_unit(technician, unit, name).status() == 201
   }
 
   expect helpers.add_household(technician, name, name).status() == 201
   (a, b) = ("{name} pon sc-apc", "{name}-spare pon sc-apc")
+  expect add_strand(technician, "{name}-stray", a, b).status() == 201
+  expect technician.delete("/strands/{name}-stray").status() == 204
   expect add_strand(technician, name, a, b).status() == 201
   expect helpers.put_strand(technician, name, b, a).status() == 200
   expect technician.put("/households/{name}", `{"name":"Rai","unit":"ont-1"}`).status() == 200
