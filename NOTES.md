@@ -1,7 +1,9 @@
 # Notes
 
 ## Open questions
-None.
+- Is it right to refuse a swap that would put an end in a port that doesn't accept its connector?
+  The ticket has each end keep its connector and lists no such refusal, but that swap would break
+  rule 2. So it gets 422 `wrong_connector`, as an edit of the strand would.
 
 ## Rules that must always hold
 1. A port never holds two strands.
@@ -21,6 +23,9 @@ None.
     replacement, and no other household's loss or margin changes.
 14. A household whose terminal is joined straight to a lit free port has exactly the loss shown for
     that port, plus the new strand's.
+15. A swap of two ports changes nothing but which of those two ports each end is in, and one that's
+    refused changes nothing at all.
+16. Swapping the same two ports again puts every record back as it was.
 
 ## Other rules
 - Only one cooperative's staff use the service. Nobody can sign themselves up.
@@ -60,7 +65,7 @@ None.
 - A lit household's budget is the smaller of its source's and its terminal's, or the only one given.
   Its margin is that budget less its loss, and below zero it's over budget.
 - A household that's over budget is still lit, and a cut still lists it. Budgets refuse nothing but
-  a replacement, so an edit of a strand or a model may put a household over.
+  a replacement, so an edit of a strand or a model, or a swap of ports, may put a household over.
 - `margin_below` never lists a household that has no margin. An empty value gets 400, and so does
   one that doesn't fit in 64 bits.
 - A free port's margin goes by its source's budget alone, so a terminal may leave less to spare.
@@ -77,6 +82,8 @@ None.
   unit. So one that would stay dark isn't listed, even if the unit is its own terminal.
 - In a replacement, the technician says which ports change names, and the service doesn't search for
   a way. A port that isn't renamed keeps its name.
+- A swap gets 422 `wrong_connector` only if it has no other fault. Text that couldn't be any port's
+  name, such as `OUT1`, gets 400 there, as it does in a strand or a replacement.
 - Only the operator adds an admin, by starting the server with a new `ADMIN_NAME`. A name that was
   used before changes nothing: it doesn't make that admin newer, or bring back one who was removed.
 - An admin may remove any admin who was added before them. Removing oneself or a later admin gets
