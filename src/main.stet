@@ -13,6 +13,7 @@ import ./cuts
 import ./free_ports
 import ./households
 import ./models
+import ./port_swaps
 import ./refusals
 import ./replacements
 import ./state { database }
@@ -37,6 +38,7 @@ fn add_routes(edit router: http.Router<Text>) {
   cuts.add_routes(edit router)
   replacements.add_routes(edit router)
   free_ports.add_routes(edit router)
+  port_swaps.add_routes(edit router)
   router.health("/healthz", () => true)
 }
 

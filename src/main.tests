@@ -6,6 +6,7 @@ import server/scenarios { Reply, TestClient, anonymous, as_user }
 import ./helpers { add_strand, hire, log_in, village, with_server }
 
 const trade_outputs = `{"model":"splitter","ports":{"out1":"out2","out2":"out1"}}`
+const both_outputs = `{"ports":["out1","out2"]}`
 
 fn with_village(scene: fn()) {
   with_server(() => {
@@ -54,6 +55,7 @@ fn set_up_colleagues(name: Str) -> Customer {
   expect helpers.put_strand(technician, name, b, a).status() == 200
   expect technician.put("/households/{name}", `{"name":"Rai","unit":"ont-1"}`).status() == 200
   expect technician.post("/cut-check", `{"strands":["feeder"]}`).status() == 200
+  expect technician.post("/units/split-1/swap-ports", both_outputs).status() == 200
   for route in ["replacement-check", "replacement"] {
     expect technician.post("/units/{name}/{route}", `{"model":"ont"}`).status() == 200
     expect technician.post("/units/split-1/{route}", trade_outputs).status() == 200

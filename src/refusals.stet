@@ -115,6 +115,10 @@ pub fn same_port() -> Error {
   error.new(422, "A strand's ends can't be in the same port.", code: "same_port")
 }
 
+pub fn swap_with_itself() -> Error {
+  error.new(422, "A port can't be swapped with itself.", code: "same_port")
+}
+
 pub fn does_not_fit() -> Error {
   error.conflict("That model doesn't fit. The replacement check lists why.", code: "does_not_fit")
 }

@@ -197,7 +197,7 @@ fn move_strands(edit state: State, unit: Label, renames: Renames) {
   }
 }
 
-fn rerouted(strand: Strand, unit: Label, renames: Renames) -> Strand {
+pub fn rerouted(strand: Strand, unit: Label, renames: Renames) -> Strand {
   Strand { ..strand, a: moved(strand.a, unit, renames), b: moved(strand.b, unit, renames) }
 }
 

@@ -121,7 +121,7 @@ pub State is saved_state.Stored {
   }
 }
 
-fn State.fits(self, end: End) -> Bool {
+pub fn State.fits(self, end: End) -> Bool {
   @model_of(end.unit) is some(model) and model.accepts(end.port, end.connector)
 }
 

@@ -63,15 +63,17 @@ fn list(_: Technician, request: Request, wanted: Wanted) -> Listing<UnitRecord> 
 }
 
 // `strands` says which strand is in each port that's in use.
-data UnitDetails is Json { unit: Flat<UnitRecord>, strands: Map<Text, Text> }
+pub data UnitDetails is Json { unit: Flat<UnitRecord>, strands: Map<Text, Text> }
+
+pub fn details(state: State, id: Label) -> UnitDetails {
+  unit = error.found(state.units.get(id))
+  var strands = Map<Text, Text>()
+  for (strand, end) in state.ends_at(id) { strands[end.port] = strand }
+  UnitDetails { unit: Flat(record(id, unit)), strands }
+}
 
 fn show(_: Technician, request: Request, id: Label) -> UnitDetails {
-  database.read(request, state => {
-    unit = error.found(state.units.get(id))
-    var strands = Map<Text, Text>()
-    for (strand, end) in state.ends_at(id) { strands[end.port] = strand }
-    UnitDetails { unit: Flat(record(id, unit)), strands }
-  })
+  database.read(request, state => details(state, id))
 }
 
 fn create(technician: Technician, request: Request, new: UnitRecord) -> Response {

@@ -1,0 +1,48 @@
+// Swapping what's plugged into two ports of one unit.
+import error
+import json { Json }
+import server/http { Request, Response }
+import server/verbs { Verbs }
+import ./access { Technician }
+import ./fields { Label }
+import ./fit { Renames }
+import ./refusals
+import ./replacements
+import ./state { database, State, Strand }
+import ./units
+
+pub fn swap_ports(edit state: State, unit: Label, one: Label, other: Label) {
+  model = error.found(state.model_of(unit))
+  if not model.ports.has(one) { fail refusals.unknown_port(unit, one) }
+  if not model.ports.has(other) { fail refusals.unknown_port(unit, other) }
+  if one == other { fail refusals.swap_with_itself() }
+
+  // Both are worked out before either is saved, since one strand may be in both ports.
+  renames = Renames { ports: Map.of_pairs([(one, other), (other, one)]) }
+  from_one = moved_out_of(state, unit, one, renames)
+  from_other = moved_out_of(state, unit, other, renames)
+  if from_one is some((id, strand)) { state.strands.put(id, strand) }
+  if from_other is some((id, strand)) { state.strands.put(id, strand) }
+}
+
+// Returns the strand that's in the port, as it will be after the swap, or none if the port is free.
+fn moved_out_of(state: State, unit: Label, port: Label, renames: Renames) -> (Label, Strand)? {
+  (id, strand) = try state.strand_in(unit, port)
+  moved = replacements.rerouted(strand, unit, renames)
+  if not state.fits(moved.a) { fail refusals.wrong_connector(moved.a) }
+  if not state.fits(moved.b) { fail refusals.wrong_connector(moved.b) }
+  (id, moved)
+}
+
+pub fn add_routes(edit router: http.Router<Text>) {
+  router.write("POST /units/:id/swap-ports", make_swap)
+}
+
+data SwapBody is Json { ports: [Label; 2] }
+
+fn make_swap(technician: Technician, request: Request, id: Label, body: SwapBody) -> Response {
+  database.write(request, technician.caller, (state, _) => {
+    swap_ports(edit state, id, body.ports[0], body.ports[1])
+    http.json_of(200, units.details(state, id))
+  })
+}

@@ -1,0 +1,149 @@
+import server/scenarios { Reply, TestClient, anonymous, kill, start }
+import ./helpers {
+  add_household, add_model, add_strand, example, her_loss, hire, install_unit, log_in, olt_model,
+  put_strand, refusal, village, with_server,
+}
+
+fn send_swap(client: TestClient, unit: Str, ports: List<Text>) -> Reply {
+  client.post("/units/{unit}/swap-ports", json.object().put("ports", ports).finish())
+}
+
+test "an end moves over to a free port, and back" with scenarios {
+  with_server(() => {
+    admin = example()
+    at_first = admin.get("/strands/drop-1").body
+
+    reply = send_swap(admin, "pole-7", ["out1", "out2"])
+    expect reply.status() == 200 and reply.body == admin.get("/units/pole-7").body
+    expect reply.json_at("strands") == `{"out2":"drop-1","in":"feeder"}`
+    expect her_loss(admin) == "618"
+    expect admin.get("/units/pole-7/free-ports").json_at("ports")
+      == `[{"port":"out1","accepts":["sc-apc"],"loss_cdb":565,"margin_cdb":null}]`
+
+    expect send_swap(admin, "pole-7", ["out2", "out1"]).status() == 200
+    expect admin.get("/strands/drop-1").body == at_first
+    expect her_loss(admin) == "608"
+  })
+}
+
+test "a technician swaps the drops of a full splitter, and that outlasts a restart" with scenarios {
+  with_server(() => {
+    admin = example()
+    _ = install_unit(admin, "ont-2", "ont")
+    _ = add_household(admin, "1001", "ont-2")
+    drop = `{"id":"drop-2","a":{"unit":"ont-2","port":"pon","connector":"sc-apc"},`
+      + `"b":{"unit":"pole-7","port":"out2","connector":"sc-apc"},"loss_cdb":50,"note":"blue tube"}`
+    expect admin.post("/strands", drop).status() == 201
+    expect admin.get("/households/1001/trace").int_at("loss_cdb") == 625
+
+    _ = hire(admin, "tara", "technician")
+    expect send_swap(log_in("tara"), "pole-7", ["out1", "out2"]).status() == 200
+    if each(false, true) {
+      kill()
+      start([])
+    }
+
+    expect her_loss(admin) == "618"
+    expect admin.get("/households/1001/trace").int_at("loss_cdb") == 615
+    expect admin.get("/strands/drop-2").body == drop.replace("out2", "out1")
+  })
+}
+
+const panel = `{"role":"passive","ports":{"p1":{"accepts":["sc-apc"]},"p2":{"accepts":["sc-apc"]},`
+  + `"p3":{"accepts":["sc-apc"]},"p4":{"accepts":["sc-apc"]}},`
+  + `"paths":[{"from":"p1","to":"p2","loss_cdb":20},{"from":"p3","to":"p4","loss_cdb":20}]}`
+
+test "a swap turns a jumper round, and may leave a household dark" with scenarios {
+  with_server(() => {
+    admin = example()
+    _ = add_model(admin, "panel", panel)
+    _ = install_unit(admin, "panel-1", "panel")
+    _ = put_strand(admin, "drop-1", "pole-7 out1 sc-apc", "panel-1 p1 sc-apc", 43)
+    _ = add_strand(admin, "jumper", "panel-1 p2 sc-apc", "panel-1 p3 sc-apc", 5)
+    _ = add_strand(admin, "tail", "panel-1 p4 sc-apc", "ont-1 pon sc-apc", 7)
+    expect her_loss(admin) == "660"
+
+    expect send_swap(admin, "panel-1", ["p2", "p3"]).status() == 200
+    jumper = admin.get("/strands/jumper")
+    expect jumper.text_at("a.port") == "p3" and jumper.text_at("b.port") == "p2"
+    expect her_loss(admin) == "660"
+    expect admin.post("/cut-check", `{"strands":["feeder"]}`).int_at("households.size") == 1
+
+    expect send_swap(admin, "panel-1", ["p1", "p4"]).status() == 200
+    dark = admin.get("/households/1042/trace")
+    expect dark.text_at("status") == "dead_end"
+    expect dark.json_at("ends_at") == `{"unit":"panel-1","port":"p1"}`
+    expect admin.post("/cut-check", `{"strands":["feeder"]}`).int_at("households.size") == 0
+  })
+}
+
+test "a swap may put a household over budget" with scenarios {
+  with_server(() => {
+    admin = example()
+    expect admin.put("/models/olt", olt_model("610")).status() == 200
+    expect admin.get("/households/1042/trace").int_at("margin_cdb") == 2
+
+    expect send_swap(admin, "pole-7", ["out1", "out2"]).status() == 200
+    over = admin.get("/households/1042/trace")
+    expect over.text_at("status") == "lit" and over.int_at("margin_cdb") == -8
+    expect admin.get("/traces?margin_below=0").text_at("items.0.household") == "1042"
+  })
+}
+
+test "a swap needs two different ports of a known unit" with scenarios {
+  with_server(() => {
+    admin = example()
+    for unit in ["pole-7", "pole-8"] {
+      expect send_swap(admin, unit, []).status() == 400
+      expect send_swap(admin, unit, ["out1"]).status() == 400
+      expect send_swap(admin, unit, ["out1", "out2", "out1"]).status() == 400
+      expect send_swap(admin, unit, ["OUT1", "out2"]).status() == 400
+      expect admin.post("/units/{unit}/swap-ports", `{}`).status() == 400
+    }
+
+    expect send_swap(admin, "pole-8", ["out1", "out2"]).status() == 404
+    expect send_swap(admin, "pole-8", ["out3", "out3"]).status() == 404
+    expect refusal(send_swap(admin, "pole-7", ["out1", "out3"])) == "422 unknown_port"
+    expect refusal(send_swap(admin, "pole-7", ["out3", "out1"])) == "422 unknown_port"
+    expect refusal(send_swap(admin, "pole-7", ["out3", "out3"])) == "422 unknown_port"
+    expect refusal(send_swap(admin, "pole-7", ["out1", "out1"])) == "422 same_port"
+    expect send_swap(anonymous(), "pole-7", ["out1", "out2"]).status() == 401
+    expect her_loss(admin) == "608"
+  })
+}
+
+// The splitter's `in` would take either drop, but its outputs don't take the feeder's splice.
+test "neither end moves if one's new port doesn't accept its connector" with scenarios {
+  with_server(() => {
+    admin = village()
+    if each(false, true) { expect admin.delete("/strands/drop-1").status() == 204 }
+    at_first = admin.get("/strands").body
+    for (one, other) in [("in", "out1"), ("out1", "in")] {
+      reply = send_swap(admin, "split-1", [one, other])
+      expect refusal(reply) == "422 wrong_connector"
+      expect reply.text_at("message") == "Port out1 of unit split-1 doesn't accept splice."
+      expect admin.get("/strands").body == at_first
+    }
+  })
+}
+
+test "swapping two free ports changes nothing" with scenarios {
+  with_server(() => {
+    admin = example()
+    _ = install_unit(admin, "pole-9", "1x2")
+    reply = send_swap(admin, "pole-9", ["out1", each("out2", "in")])
+    expect reply.status() == 200 and reply.json_at("strands") == `{}`
+    expect her_loss(admin) == "608"
+  })
+}
+
+test "a swap that's retried with its key isn't undone" with scenarios {
+  with_server(() => {
+    admin = example()
+    keyed = admin.with_header("idempotency-key", "job-1")
+    first = send_swap(keyed, "pole-7", ["out1", "out2"])
+    second = send_swap(keyed, "pole-7", ["out1", "out2"])
+    expect first.status() == 200 and second.status() == 200 and second.body == first.body
+    expect her_loss(admin) == "618"
+  })
+}
