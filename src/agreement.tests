@@ -11,6 +11,7 @@ import ./households
 import ./light
 import ./models
 import ./plain { Arc, Design, Fiber, Network, Shift, Tip }
+import ./port_swaps
 import ./replacements
 import ./state { End, Household, State, Strand, Unit }
 import ./strands
@@ -229,6 +230,31 @@ fn Pair.unplug(edit self) {
   @attempt("delete a strand", next, was_there, state => strands.remove(edit state, id))
 }
 
+// It picks a port that holds a strand as often as not, since few of them do.
+fn Pair.swap_ports(edit self) {
+  var unit = @label("u", unit_count), ports = [@port(), @port()]
+  if @rng.below(2) == 0 and @rng.choice(@network.tips()) is some(tip) {
+    unit = tip.unit
+    ports[@rng.below(2)] = tip.port
+  }
+
+  [one, other] = ports
+  var next = copy @network
+  for _, edit fiber in next.fibers {
+    for edit tip in fiber.tips {
+      if tip.unit != unit { continue }
+      if tip.port == one { tip.port = other } else if tip.port == other { tip.port = one }
+    }
+  }
+
+  is_allowed = one != other
+    and @network.design_of(unit) is some(design)
+    and ports.all(port => design.sockets.any(socket => socket.0 == port))
+  kind = if is_allowed and next != @network { "swap a port in use" } else { "swap ports" }
+  @attempt(kind, next, is_allowed, state => port_swaps.swap_ports(edit state, unit, one, other))
+  @compare_records()
+}
+
 fn Pair.settle(edit self) {
   (id, unit) = (@label("h", 12), @label("u", unit_count))
   var next = copy @network
@@ -383,8 +409,8 @@ fn work(seed: u64) -> Pair {
   var pair = Pair { rng: random.new(seed) }
   for number in 0..model_count { pair.describe(number, is_new: true) }
   for number in 0..unit_count { pair.install("u{number}", "m{number % roles.size}") }
-  for round in 0..540 {
-    match pair.rng.below(27) {
+  for round in 0..580 {
+    match pair.rng.below(29) {
       0..=1 => pair.redescribe()
       2 => pair.retire()
       3 => pair.install(pair.label("u", unit_count), pair.label("m", model_count))
@@ -394,6 +420,7 @@ fn work(seed: u64) -> Pair {
       10 => pair.leave()
       11..=13 => pair.swap_unit(pair.label("u", unit_count), pair.label("m", model_count))
       14..=15 => pair.swap_lit_unit()
+      16..=17 => pair.swap_ports()
       else => pair.join()
     }
 
@@ -424,6 +451,6 @@ test "the random work builds long paths, and has each kind of change accepted an
   expect flaws.size == 6
 
   // Each of the four tables has three kinds. Removing a path in use and harming a home are two
-  // more.
-  expect outcomes.size == 2 * 14
+  // more, and a swap of ports has two.
+  expect outcomes.size == 2 * 16
 }

@@ -1,7 +1,8 @@
+import tasks
 import server/scenarios { Reply, TestClient, anonymous, kill, start }
 import ./helpers {
-  add_household, add_model, add_strand, example, her_loss, hire, install_unit, log_in, olt_model,
-  put_strand, refusal, village, with_server,
+  add_household, add_model, add_neighbors, add_strand, example, her_loss, hire, install_unit,
+  log_in, olt_model, put_strand, refusal, village, with_server,
 }
 
 fn send_swap(client: TestClient, unit: Str, ports: List<Text>) -> Reply {
@@ -144,6 +145,38 @@ test "a swap that's retried with its key isn't undone" with scenarios {
     first = send_swap(keyed, "pole-7", ["out1", "out2"])
     second = send_swap(keyed, "pole-7", ["out1", "out2"])
     expect first.status() == 200 and second.status() == 200 and second.body == first.body
+    expect her_loss(admin) == "618"
+  })
+}
+
+test "swaps that are sent at the same time are made one after another" with scenarios {
+  with_server(() => {
+    admin = example()
+    add_neighbors(admin)
+    in_out1 = simulate(only: [], () => tasks.map_index(3, _ => {
+      send_swap(admin, "pole-7", ["out1", "out2"]).text_at("strands.out1")
+    }))
+
+    expect in_out1.sorted() == ["drop-1", "drop-2", "drop-2"]
+    expect her_loss(admin) == "618"
+  })
+}
+
+test "whatever fails, an acknowledged swap is kept, and none is made by half or twice"
+    with scenarios {
+  set_time_limit(5m)
+  with_server(() => {
+    admin = example()
+    add_neighbors(admin)
+    keyed = admin.with_header("idempotency-key", "job-1")
+    reply = simulate(() => send_swap(keyed, "pole-7", ["out1", "out2"]))
+
+    as_it_was = `{"out1":"drop-1","out2":"drop-2","in":"feeder"}`
+    swapped = `{"out2":"drop-1","out1":"drop-2","in":"feeder"}`
+    saved = admin.get("/units/pole-7").json_at("strands")
+    expect saved == swapped or (saved == as_it_was and reply.end is not :status(200))
+
+    expect send_swap(keyed, "pole-7", ["out1", "out2"]).json_at("strands") == swapped
     expect her_loss(admin) == "618"
   })
 }

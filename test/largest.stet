@@ -1,5 +1,6 @@
 // Runs the built server on the largest model, with every port in use, at the end of a long chain.
-// Then it adds 100,000 households, and replaces a unit that has 20,000 of them behind it.
+// Then it adds 100,000 households, replaces a unit that has 20,000 of them behind it, and swaps
+// two ports of the largest unit.
 // It starts in an empty folder, with the program's path in PROGRAM and its address in URL.
 import exec
 import json
@@ -171,6 +172,22 @@ fn check_budgets(api: web.Client) {
   }
 }
 
+// The reply lists every port of the splitter, and a retry has to get all of it again.
+fn check_port_swap(api: web.Client) {
+  body = json.object().put("ports", [long(2), long(3)]).finish()
+  swap = web.Request { method: "POST", headers: [("idempotency-key", "ports")], body: :json(body) }
+  made = api.request("/units/splitter/swap-ports", swap)
+  retried = api.request("/units/splitter/swap-ports", swap)
+  if retried.body != made.body { panic("a retried swap got another reply") }
+  if api.get("/units/splitter").body != made.body { panic("the swap's reply isn't the unit") }
+
+  unit = json.parse(made.body)
+  strands = unit.at("strands")
+  if strands.at(long(2)).text() != "ont-1" or strands.at(long(3)).text() != "ont-0" {
+    panic("the ports weren't swapped")
+  }
+}
+
 fn main() {
   url = settings.url("URL") else panic("URL isn't set")
   var api = web.Client { site: web.site(url) }, server = start()
@@ -201,6 +218,7 @@ fn main() {
 
   add_crowd(api)
   check_budgets(api)
+  check_port_swap(api)
 
   if exec.stop(server, :term, 10s) is not :exited(0) { panic("the server didn't stop cleanly") }
 }
