@@ -90,6 +90,21 @@ allow for a terminal that has a smaller one.
 Models that were saved before there were budgets have none. Once you've given one a budget, a
 version from before then won't open the data.
 
+## Swapping two ports
+
+If two drops turn out to be the other way round from what's recorded, swap them in one change:
+
+```sh
+api /units/pole-7/swap-ports --json '{"ports":["out1","out2"]}'    # 1042's loss is now 618
+```
+
+Either port may be free. Each end keeps its connector, and each strand its id, loss and note. A swap
+records what's on the pole, so it may leave a household dark or over budget. Sending it again undoes
+it, so use an `idempotency-key` if you may have to retry.
+
+Its refusals come in this order: 400 without exactly two names, 404 for an unknown unit, and then
+422 `unknown_port`, `same_port`, or `wrong_connector` if an end's new port doesn't accept it.
+
 ## Routes
 
 An engineer may do all that a technician may, and an admin all that an engineer may.
@@ -102,6 +117,7 @@ An engineer may do all that a technician may, and an admin all that an engineer 
 | `GET /models`, `GET /models/:id` | technician | |
 | `POST /models`; `PUT`, `DELETE /models/:id` | engineer | `id`, `description`, `role`, `ports`, `paths`, `budget_cdb`. A PUT also takes `?remove_paths=true` |
 | `GET`, `POST /units`; `GET`, `PATCH`, `DELETE /units/:id` | technician | `id`, `model`, `location`. A PATCH takes just `location` |
+| `POST /units/:id/swap-ports` | technician | `ports`, a list of two names. It gives the unit, as `GET /units/:id` does |
 | `GET`, `POST /strands`; `GET`, `PUT`, `DELETE /strands/:id` | technician | `id`, `a`, `b`, `loss_cdb`, `note` |
 | `GET`, `POST /households`; `GET`, `PUT`, `DELETE /households/:id` | technician | `id`, `name`, `contact`, `unit` |
 | `GET /households/:id/trace` | technician | Gives `status`, `loss_cdb`, `budget_cdb`, `margin_cdb`, `ends_at`, and the `steps` from the household back |
@@ -167,11 +183,15 @@ the rules in NOTES.md.
   margin of the light that leaves by each, or none if it's dark. If a terminal is joined straight to
   a lit one, and nothing is edited or deleted meanwhile, its households have exactly that loss plus
   the new strand's.
+- **Swapping ports (15, 16).** A swap is made just when it names two different ports of a known
+  unit, and each end's new port accepts it. An end that was in either port is then in the other, and
+  nothing else in any model, unit, strand or household changes. One that's refused changes nothing.
+  Swapping the same ports straight afterward, in either order, is accepted and puts every record back.
 - **Strangers (part of 7).** Every route but `POST /login` and `GET /healthz` needs a sign-in.
 
 Where the proofs stop:
-- The proofs about accepted work, paths in use, traces, cuts, replacements and free ports are of the
-  functions that the handlers call. Reading the request and writing the reply are only tested.
+- The proofs about accepted work, paths in use, traces, cuts, replacements, free ports and swaps are
+  of the functions that the handlers call. Reading the request and writing the reply are only tested.
 - They cover the calls that return. That a trace or a cut always finishes, without a panic, is only
   tested.
 - They rely on the records being as the first point says. That's proved of a new server and of every
@@ -188,17 +208,19 @@ These are only tested:
 - Which households `margin_below` lists, and its pages. The order of free ports, and their `accepts`.
 - That a cut along a trunk costs about one pass over it, however many units or strands it names, and
   that judging a replacement's households costs a few.
-- Changing a unit's location, and that a change other than a replacement leaves other rows alone.
+- Changing a unit's location, and that a change other than a replacement or a swap leaves other rows
+  alone.
 - Which refusal an edit of a model gets, and which path and unit its message names.
+- Which refusal a swap gets.
 - Which admin may remove which, that a removed one is shut out, and that the last one stays (11).
   Just the choice of a new admin's rank is proved: it's above that of all the staff who are listed.
 - Signing in, which job may call each route, and that outsiders can't tell that a household exists.
 - That acknowledged work survives a crash or a power loss, and that simultaneous work is safe.
 
 In case a claim says the wrong thing, the service is also compared with a slow, plain network. The
-random work adds, edits and deletes every kind of record, draws flawed models, and compares the
-refusals, the rows, the traces, the cuts, the free ports, and a replacement's losses and margins.
-Random restarts and removals compare the admins with a plain list.
+random work adds, edits and deletes every kind of record, swaps ports, draws flawed models, and
+compares the refusals, the rows, the traces, the cuts, the free ports, and a replacement's losses and
+margins. Random restarts and removals compare the admins with a plain list.
 
 With 100,000 households on four cores, it used 90 MB. A trace took under a millisecond, a cut of
 the whole network 0.5 s, and an edit of the model that every household used 0.4 s. On a trunk of
