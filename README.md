@@ -146,43 +146,51 @@ NOTES.md has the finer rules.
 ## What's proved, and what isn't
 
 These are proved, assuming that the store's library works as documented. The numbers are those of
-the rules in NOTES.md.
+the rules in NOTES.md. A household is *lit* if its path reaches a source, however much it loses on
+the way. So one that stays lit may still go over budget.
 
 - **The records (1, 2, 3, 8, 9).** No change that any route makes can put two strands in one port,
   or leave a strand in a port that doesn't exist or doesn't accept its connector. So no edit of a
   model removes a port in use. Nor can one save a model with two ways into a port, change the role
   of a model that has units, or leave a unit without its model or a household without a terminal.
-- **Valid work is accepted.** Adding or deleting a model, a unit, a strand or a household, and
-  editing any of them but a unit, is refused just when it would break one of those rules, when the
-  model's ports, paths or budget don't suit each other or its role, or when the id is taken or
-  unknown, and in the one case below. Otherwise the row is saved as it was given, or is gone.
-- **Paths in use (10).** Without `remove_paths`, an edit of a model is also refused just when light
-  could no longer cross a path in use in each direction that it can today. Such an edit, if it's
-  accepted, leaves every lit household lit. An edit that's refused changes nothing.
+- **Valid work is accepted.** A model, unit, strand or household that you add or edit is saved as
+  you gave it, and one that you delete is gone. Such a change is refused just when:
+  - it would break a rule above, or remove a path in use (see the next point);
+  - the id is taken or unknown; or
+  - a model's ports, paths or budget don't suit each other or its role.
+
+  This leaves out changing a unit's location, which is only tested.
+- **Paths in use (10).** Without `remove_paths`, an edit of a model is refused if light could no
+  longer cross a path in use in each direction that it can today. So it leaves every lit household
+  lit. An edit that's refused changes nothing.
 - **Traces (4).** A trace is an unbroken chain of recorded strands and inner paths, with their
-  recorded losses, from a port of the household's unit. If it's `lit`, it ends at a source and its
-  loss is exactly their sum. Otherwise it has no loss, and the reason that it gives is true of the
-  port where it stops. It misses no source: if any path brings the household light, the trace is
-  `lit` and is that path. A `lit` trace's budget is the smaller of its source's and its terminal's,
-  or the only one given, and its margin is that less its loss. Any other trace has neither.
+  recorded losses, from the household's unit. It's `lit` just when a path brings the household light
+  from a source. It's then that path, and its loss is the exact sum. A dark trace has no loss, and
+  the reason that it gives is true of the port where it stops.
+- **Budgets.** A lit household's budget is the smaller of its source's and its terminal's, or the
+  only one given. Its margin is that less its loss. A dark household has neither.
 - **Cuts (5).** A household is listed just when it traces as `lit` today, and wouldn't once the
   cut's strands, and those of its units, were gone. A cut that names something is refused just when
   one of its ids is unknown.
-- **Replacements (6).** A model is said to fit just when it has the same role, gives every strand in
-  the unit a port of its own that accepts it, and keeps every inner path between two ports in use,
-  and, without `allow_over_budget`, puts no lit household over budget or further over (12).
-  The replacement is made just then, and changes only the unit's model and its strands' ports. The
-  check lists just the paths in use that both models have, with their true old and new losses.
-  Afterward every household that was `lit` still is, along the same strands, and its loss has
-  changed by just what the check listed for the paths that it takes.
+- **When a model fits (12).** The check says that a model fits just when it:
+  - has the same role;
+  - gives every strand in the unit a port of its own that accepts it;
+  - keeps every inner path between two ports in use; and
+  - puts no lit household over budget or further over, unless you say `allow_over_budget`.
+
+  It goes by the port names that you give, so a model that doesn't fit might with other names.
+- **Replacements (6).** A replacement is made just when the model fits, and changes only the unit's
+  model and its strands' ports. The check lists just the paths in use that both models have, with
+  their true old and new losses. Every lit household stays lit, along the same strands, and its loss
+  changes by just what was listed for the paths that it takes.
 - **A replacement's households (13).** If the role, ports and paths fit, the check lists just the
-  households whose light would then start at, cross or end at the unit. Their old and new losses and
-  margins are what their traces show before and after, and no other household's loss or margin
-  changes. Otherwise it lists none.
-- **Free ports (14).** A unit's list has just its ports that hold no strand, with the true loss and
-  margin of the light that leaves by each, or none if it's dark. If a terminal is joined straight to
-  a lit one, and nothing is edited or deleted meanwhile, its households have exactly that loss plus
-  the new strand's.
+  households whose light would then start at, cross or end at the unit. Otherwise it lists none.
+  Their old and new losses and margins are what their traces show before and after, and no other
+  household's loss or margin changes.
+- **Free ports (14).** A unit's list has just its ports that hold no strand. Each has the true loss
+  of the light that leaves by it, and its margin by the source's budget alone, or neither if it's
+  dark. Join a terminal straight to a lit one, and its households have exactly that loss plus the
+  new strand's, as long as nothing was edited or deleted meanwhile.
 - **Swapping ports (15, 16).** A swap is made just when it names two different ports of a known
   unit, and each end's new port accepts it. An end that was in either port is then in the other, and
   nothing else in any model, unit, strand or household changes. One that's refused changes nothing.
@@ -197,21 +205,23 @@ Where the proofs stop:
 - They rely on the records being as the first point says. That's proved of a new server and of every
   change, but nothing checks the saved data again at startup.
 - A valid request may still be refused, if it's over a limit on size (see NOTES.md), if it takes too
-  long (see the figures below), or if the disk is full.
+  long or needs too much memory (see the figures below), or if the disk is full.
 
 This is checked on every change, and isn't proved: only an engineer or an admin changes a model.
 The rules about the records are checked on every change too, as well as being proved.
 
 These are only tested:
-- That a cut or a replacement lists each household once and in order, that a replacement lists each
-  path once, and which `problems` it gives.
+- That a dark trace begins at the terminal's real port.
+- That a cut or a replacement lists each household once and in order. That a replacement lists each
+  path once for each direction, so a two-way path twice, and which `problems` it gives.
 - Which households `margin_below` lists, and its pages. The order of free ports, and their `accepts`.
 - That a cut along a trunk costs about one pass over it, however many units or strands it names, and
   that judging a replacement's households costs a few.
-- Changing a unit's location, and that a change other than a replacement or a swap leaves other rows
-  alone.
+- That a change other than a replacement or a swap leaves other records alone.
 - Which refusal an edit of a model gets, and which path and unit its message names.
 - Which refusal a swap gets.
+- That a write isn't done again when it's retried with its `idempotency-key`. Today that holds for
+  only a day (see REVIEWS.md).
 - Which admin may remove which, that a removed one is shut out, and that the last one stays (11).
   Just the choice of a new admin's rank is proved: it's above that of all the staff who are listed.
 - Signing in, which job may call each route, and that outsiders can't tell that a household exists.
@@ -224,7 +234,8 @@ margins. Random restarts and removals compare the admins with a plain list.
 
 With 100,000 households on four cores, it used 90 MB. A trace took under a millisecond, a cut of
 the whole network 0.5 s, and an edit of the model that every household used 0.4 s. On a trunk of
-288 fibers, a cut that named all 500 of its closures took 1 s.
+288 fibers, a cut that named all 500 of its closures took 1 s. A cut of 100,000 households whose
+contacts each had 400 Devanagari characters was refused with `over_memory` (see REVIEWS.md).
 
 With 100,000 households that had the longest ids, behind 2,047-way splitters and trunks of 500 units,
 it used about 200 MB. A check or a replacement with 20,000 of them behind the unit took about 0.5 s.
@@ -232,6 +243,6 @@ Other writes wait for a replacement, and it's refused with `over_cpu` after 5 s.
 `margin_below` that had to pass over every household took about 1 s.
 
 An edit of a model checks all of its units and their strands, and is refused with `over_cpu` if that
-takes over a second. That happened with 600,000 units of one model, and with 345,000 strands between
+takes over a second. That happened with 600,000 units of one model, and with 230,400 strands between
 units that had the longest names. An edit that drops a free path, without `remove_paths`, goes over
 the units once more, and takes about 40% longer.
