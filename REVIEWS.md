@@ -54,3 +54,45 @@ These follow the rules as they're written, but could hurt a user. I saw each one
   the last write or refused to start.
 - The largest model, and 100,000 households behind a trunk of 700 closures of 288 fibers. The
   slowest request took 2.2 s.
+
+## 2027-01-07, at fc31b1d
+
+I looked where the review above didn't, and found no new bug. The code hasn't changed since, so its
+three bugs are still open.
+
+### For the owner to decide
+
+I saw each of these, beginning from the network in README.md's first example.
+
+- **Is the log enough for your trail of who changed what?** Have the technician `tara` delete `1042`,
+  and then remove her. The log shows her only by an id such as `m066482f9c08…`, and `GET /staff` no
+  longer says whose that was. Adding her again, as for a forgotten password, gives her a new id.
+  Also, the line for adding a household doesn't say which one, and an id of the full 64 characters
+  is logged as its first 46 and a hash. That's the server library's way of logging.
+- **Should a replacement warn when it's made while the unit is unplugged?** Give `olt` a budget of
+  2800. Replacing `pole-7` with a splitter whose paths lose 3000 gets 409. Delete `feeder`, as during
+  a repair, and the same replacement gets 200 with no `problems` and no `households`. Put `feeder`
+  back, and her margin is -458. Rule 12 allows that, since she was dark at the time.
+- **Should dropping a budget take a flag, as dropping a path in use does?** Give `olt` a budget of
+  600, so that `margin_below=0` lists her. PUT `olt` with a new description, and forget `budget_cdb`.
+  It gets 200, and the list is empty though her loss is the same. Your ticket asked for that.
+
+### What else I tried, and found right
+
+- Data from the build at c755dc2, opened by this one, with its admins, sessions and retry keys. Going
+  back to dde7100 worked without a budget, and was refused with one.
+- Requests held half sent for 5 to 300 s, while their sender was removed, logged out or changed
+  their password. All were refused, most with 503 and some with 401.
+- Staff names and passwords in Devanagari and with odd characters. An `ADMIN_NAME` that a technician
+  had, that differed from a used one by case, or that first came with too short a password.
+- 100,000 households, on four cores and on one: eight cuts, checks, replacements, model edits or
+  `margin_below` lists at once, and each among other traffic. All got 200, within 2.2 s.
+- 25 kills during or just after a replacement that moved 1,565 strands with 100,000 households behind
+  them. Each was saved whole or not at all, and its retry left it done just once.
+- Paging through 100,000 households while others were added and deleted, and 300 edits of the
+  largest model, after which memory and the data folder had stopped growing.
+- Full memory and a limit on a file's size. Writes got 507, and none that was acknowledged was lost.
+  With just 64 MB, all of it used, logins got 503, even after a restart. With 256 MB they worked.
+- A data folder reached through a link, and `STET_BEHIND_PROXY=https`. When the folder was moved and
+  replaced while in use, one more write went to the moved folder, and the rest got 503.
+- Repeated and odd query flags, odd idempotency keys, and a retry of a swap that had changed nothing.
