@@ -1,0 +1,41 @@
+// What a write gets when it's sent again with its idempotency key.
+import server/scenarios { day, kill, start, wait }
+import ./helpers { example, her_loss, log_in, put_strand, with_server }
+
+test "a swap that's retried weeks later isn't undone" with scenarios {
+  with_server(() => {
+    (path, ports) = ("/units/pole-7/swap-ports", `{"ports":["out1","out2"]}`)
+    keyed = example().with_header("idempotency-key", "job-1")
+    first = keyed.post(path, ports)
+    expect first.status() == 200 and her_loss(keyed) == "618"
+
+    wait(25h)
+    second = keyed.post(path, ports)
+    expect her_loss(keyed) == "618"
+    expect second.status() == 200 and second.body == first.body
+
+    wait(day * 29 - 2h)
+    kill()
+    start([])
+    returned = log_in("admin").with_header("idempotency-key", "job-1")
+    third = returned.post(path, ports)
+    expect her_loss(returned) == "618"
+    expect third.status() == 200 and third.body == first.body
+  })
+}
+
+test "a late retry of an edit doesn't undo the edit after it" with scenarios {
+  with_server(() => {
+    admin = example()
+    keyed = admin.with_header("idempotency-key", "job-2")
+    (a, b) = ("pole-7 out1 sc-apc", "ont-1 pon sc-apc")
+    first = put_strand(keyed, "drop-1", a, b, 50)
+    expect put_strand(admin, "drop-1", a, b, 60).status() == 200
+
+    wait(day * 10)
+    retried = put_strand(keyed, "drop-1", a, b, 50)
+    expect retried.status() == 200 and retried.body == first.body
+    expect admin.get("/strands/drop-1").int_at("loss_cdb") == 60
+    expect her_loss(admin) == "625"
+  })
+}
