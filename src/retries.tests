@@ -1,6 +1,7 @@
 // What a write gets when it's sent again with its idempotency key.
 import server/scenarios { day, kill, start, wait }
-import ./helpers { example, her_loss, log_in, put_strand, with_server }
+import ./helpers { example, her_loss, log_in, put_strand, refusal, with_server }
+import ./tour
 
 test "a swap that's retried weeks later isn't undone" with scenarios {
   with_server(() => {
@@ -37,5 +38,30 @@ test "a late retry of an edit doesn't undo the edit after it" with scenarios {
     expect retried.status() == 200 and retried.body == first.body
     expect admin.get("/strands/drop-1").int_at("loss_cdb") == 60
     expect her_loss(admin) == "625"
+  })
+}
+
+test "no write is done again within 30 days, even after a restart" with scenarios {
+  delay = each(0s, 25h, day * 30 - 1m)
+  with_server(() => {
+    admin = example()
+    writes = tour.writes(admin)
+    replies = List.filled_by(writes.size, i => {
+      writes[i].send(admin.with_header("idempotency-key", "job-{i}"))
+    })
+
+    records = tour.saved_records()
+    wait(delay)
+    if each(false, true) { start([]) }
+    returned = log_in("admin")
+    for i, write in writes {
+      retried = write.send(returned.with_header("idempotency-key", "job-{i}"))
+      expect tour.saved_records() == records
+      if write.body.contains("password") {
+        expect refusal(retried) == "409 already_done"
+      } else {
+        expect retried.status() == replies[i].status() and retried.body == replies[i].body
+      }
+    }
   })
 }
