@@ -26,6 +26,7 @@
 15. A swap of two ports changes nothing but which of those two ports each end is in, and one that's
     refused changes nothing at all.
 16. Swapping the same two ports again puts every record back as it was.
+17. A write that's retried with its `idempotency-key` within 30 days is never done a second time.
 
 ## Other rules
 - Only one cooperative's staff use the service. Nobody can sign themselves up.
@@ -37,7 +38,10 @@
 - A request's body may have 64 KiB, so a cut can name about 970 ids of the longest kind. A
   replacement may have 400 KB, and a model 4 MB.
 - A write that's retried with its `idempotency-key` gets the first reply if that was within 4 MiB,
-  which has room for a replacement's 20,000 households. Otherwise it gets 409 `already_done`.
+  which has room for a replacement's 20,000 households. Otherwise it gets 409 `already_done`. If the
+  server's memory was half full, that limit is 2,000 bytes.
+- A key belongs to the account that sent it. Each may have 3,000,000 in 30 days, which is 100,000 a
+  day, and one more gets 429.
 - A list whose `from` isn't a `next` that the service gave may start again at the first page.
 - One part loses from 0 to 100 dB, so there are no amplifiers. A strand's loss includes its
   connectors, and no loss depends on the wavelength or the direction.

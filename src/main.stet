@@ -46,6 +46,15 @@ fn sign_in(request: http.SignInRequest) -> auth.SignIn<Text> {
   members.identify_caller(request, database.members())
 }
 
+// A technician can be without signal for days before they retry.
+const key_days = 30
+const keys_per_day = 100_000
+
+const store_options = saved_state.Options {
+  idempotency_key_ttl: 24h * key_days,
+  max_idempotency_keys_per_caller: keys_per_day * key_days,
+}
+
 fn main() {
   system.private_file_modes()  // so that this machine's other users can't read what it saves
   host = settings.host("HOST") else "127.0.0.1"
@@ -59,7 +68,7 @@ fn main() {
 
   // Check the settings first, since opening the data may upgrade it, and that can't be undone.
   http_config.validate(host)
-  with saved_state.Store = database.open() {
+  with saved_state.Store = database.open(store_options) {
     rank = access.rank_for_new_admin(database.members().list().items)
     members.add_admin_from_env("ADMIN_NAME", "ADMIN_PASSWORD", database, role: rank)
     cores.each(config.core_count(port), _ => {

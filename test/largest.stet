@@ -59,6 +59,13 @@ fn install(api: web.Client, id: Str, model: Str) {
   _ = post(api, "/units", json.object().put("id", id).put("model", model))
 }
 
+// Each has its own key, so the admin comes to hold more than one day's 100,000.
+fn enroll(api: web.Client, id: Str, take fields: json.Writer) {
+  body = fields.put("id", id).finish()
+  call = web.Request { method: "POST", headers: [("idempotency-key", id)], body: :json(body) }
+  _ = api.request("/households", call)
+}
+
 // The strand has the id of the unit that it feeds.
 fn feed(api: web.Client, unit: Str, from: Str, port: Int) {
   a = End { unit: from, port: long(port), connector: long(15) }
@@ -90,8 +97,8 @@ fn build_network(api: web.Client) {
   _ = tasks.map_index(outputs, max_tasks: 32, i => {
     install(api, "ont-{i}", "ont")
     feed(api, "ont-{i}", "splitter", i + 1)
-    home = json.object().put("id", "home-{i}").put("name", "घ".repeat(200)).put("unit", "ont-{i}")
-    _ = post(api, "/households", home.put("contact", "घ".repeat(1000)))
+    home = json.object().put("name", "घ".repeat(200)).put("unit", "ont-{i}")
+    enroll(api, "home-{i}", home.put("contact", "घ".repeat(1000)))
   })
 }
 
@@ -140,8 +147,7 @@ fn add_crowd(api: web.Client) {
   _ = tasks.map_index(crowd, max_tasks: 64, i => {
     install(api, long(i), "ont")
     feed(api, long(i), "ward-{i / 2000}", i % 2000 + 1)
-    home = json.object().put("id", long(i)).put("name", "Rai").put("unit", long(i))
-    _ = post(api, "/households", home)
+    enroll(api, long(i), json.object().put("name", "Rai").put("unit", long(i)))
   })
 }
 
