@@ -1,5 +1,6 @@
 import server/scenarios { Reply, anonymous }
-import ./helpers { example, her_loss, hire, log_in, olt_model, refusal, with_server }
+import ./helpers { example, her_loss, hire, log_in, olt_model, with_server }
+import ./tour
 
 // The name that a request was refused for.
 fn unknown_name(reply: Reply) -> Text {
@@ -40,5 +41,69 @@ test "asking for a dry run changes nothing" with scenarios {
 
     expect admin.post("/units/pole-7/replacement?allow_over_budget=true", pigtail).status() == 200
     expect her_loss(admin) == "283"
+  })
+}
+
+// A route that reads a name refuses it if it comes twice. So every one of these requests is
+// refused, unless the name was ignored.
+test "each route either reads a name or refuses it, and then changes nothing" with scenarios {
+  with_server(() => {
+    admin = example()
+    names = ["from", "limit", "margin_below", "remove_paths", "allow_over_budget", "id", "dry_run"]
+    var taken = List<Text>()
+    for stop in tour.reads + tour.writes(admin) + tour.session_ends {
+      (client, records) = (log_in("admin"), tour.saved_records())
+      for name in names {
+        reply = stop.send(client, "?{name}=1&{name}=1")
+        expect reply.status() == 400 and reply.text_at("field") == name
+        if reply.text_at("error") != "unknown_name" {
+          taken.push("{stop.method} {stop.path} {name}")
+        }
+      }
+
+      expect tour.saved_records() == records
+      expect stop.send(client).status() is 200 | 201 | 204
+    }
+
+    lists = ["staff", "models", "units", "strands", "households", "traces"]
+    paging = lists.flat_map(list => ["from", "limit"].map(name => "GET /{list} {name}"))
+    others: List<Text> = [
+      "GET /traces margin_below",
+      "POST /units/pole-7/replacement-check allow_over_budget",
+      "PUT /models/spare remove_paths",
+      "POST /units/ont-2/replacement allow_over_budget",
+    ]
+
+    expect taken == paging + others
+  })
+}
+
+test "a name is judged as it reads once it's decoded" with scenarios {
+  with_server(() => {
+    admin = example()
+    for query in ["", "&", "&limit=5&&", "%6cimit=5", "from=a%26x%3D1"] {
+      expect admin.get("/traces?{query}").status() == 200
+      expect admin.call("HEAD", "/traces?{query}", "").status() == 200
+    }
+
+    for (query, name) in [
+      ("x", "x"),
+      ("x=1&y=1", "x"),
+      ("Limit=5", "Limit"),
+      ("limit+=5", "limit "),
+      ("?limit=5", "?limit"),
+      ("margin_below%3D0", "margin_below=0"),
+      ("limit=0&x=1", "x"),
+      ("%E0%A4%98=1", "घ"),
+    ] {
+      expect unknown_name(admin.get("/traces?{query}")) == name
+      expect admin.call("HEAD", "/traces?{query}", "").status() == 400
+    }
+
+    for query in ["=1", "%ff=1", "%zz=1"] {
+      expect admin.get("/traces?{query}").text_at("error") == "unknown_name"
+    }
+
+    expect admin.get("/traces?x=1").body == admin.post("/cut-check", `{"x":1}`).body
   })
 }
