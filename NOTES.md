@@ -27,6 +27,7 @@
     refused changes nothing at all.
 16. Swapping the same two ports again puts every record back as it was.
 17. A write that's retried with its `idempotency-key` within 30 days is never done a second time.
+18. A request that's refused for a name in its query changes nothing.
 
 ## Other rules
 - Only one cooperative's staff use the service. Nobody can sign themselves up.
@@ -42,6 +43,8 @@
   server's memory was half full, that limit is 2,000 bytes.
 - A key belongs to the account that sent it. Each may have 3,000,000 in 30 days, which is 100,000 a
   day, and one more gets 429.
+- A query's names are judged before its values, the path's id and the body, and so before 403
+  `outranked`, which depends on those. If several are unknown, the first is the `field`.
 - A list whose `from` isn't a `next` that the service gave may start again at the first page.
 - One part loses from 0 to 100 dB, so there are no amplifiers. A strand's loss includes its
   connectors, and no loss depends on the wavelength or the direction.

@@ -139,6 +139,9 @@ An engineer may do all that a technician may, and an admin all that an engineer 
   add `?remove_paths=true`. That may leave households dark.
 - A list gives `items` and `next`, and takes `?limit=` (up to 200) and `?from=` with the last `next`.
 - A refusal is `{"error": code, "message": …}`.
+- On a route that needs a sign-in, a name that it doesn't take, in the query or the body, gets 400
+  `unknown_name` with that name as `field`. That comes after 401 and 403, and before any record is
+  looked up.
 - To retry a write safely, send the same `idempotency-key` header each time. A key lasts 30 days,
   and after that the write would be done again. The first reply is kept that long too, so it may name
   a household that has since been deleted. Each key takes about 500 bytes of memory, plus its reply.
@@ -223,6 +226,7 @@ These are only tested:
 - Which refusal an edit of a model gets, and which path and unit its message names.
 - Which refusal a swap gets.
 - That a write isn't done again when it's retried with its `idempotency-key` within 30 days (17).
+- That a wrong name in a query is refused, and changes nothing (18).
 - Which admin may remove which, that a removed one is shut out, and that the last one stays (11).
   Just the choice of a new admin's rank is proved: it's above that of all the staff who are listed.
 - Signing in, which job may call each route, and that outsiders can't tell that a household exists.

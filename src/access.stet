@@ -1,7 +1,8 @@
 // Who may do what. Each job may do all that the ones before it may.
-import server/http
+import server/http { Request, SignedIn, Staff }
 import server/members { Member }
-import server/verbs
+import server/verbs { NoDatabase }
+import ./queries
 
 // server/members stores a job as its rank, so a job's rank can never change.
 pub const technician_rank = 1
@@ -31,7 +32,23 @@ pub fn rank_for_new_admin(staff: [Member]) -> Int {
   rank
 }
 
-// The callers that handlers take.
-pub type Technician = verbs.HasRole<Text, technician_rank>
-pub type Engineer = verbs.HasRole<Text, engineer_rank>
-pub type Admin = http.Staff<Text>
+// The callers that handlers take. Unlike the library's, these refuse a wrong name in the query.
+pub type Technician = AtLeast<technician_rank>
+pub type Engineer = AtLeast<engineer_rank>
+pub check Admin { pub caller: Staff<Text> }
+pub check AtLeast<least> { pub caller: SignedIn<Text> }
+
+pub AtLeast<least> is verbs.Caller<Text> {
+  role = least
+  checks = []
+  fn enter(_by: SignedIn<Text>, request: Request) { queries.check_names(request) }
+  fn admit(take by: SignedIn<Text>, _given: (), edit _tx: NoDatabase) -> AtLeast<least> {
+    AtLeast { caller: by }
+  }
+}
+
+pub Admin is verbs.Caller<Text> {
+  checks = []
+  fn enter(_by: Staff<Text>, request: Request) { queries.check_names(request) }
+  fn admit(take by: Staff<Text>, _given: (), edit _tx: NoDatabase) -> Admin { Admin { caller: by } }
+}

@@ -2,10 +2,10 @@
 import error
 import json { Json }
 import server/account { Password }
-import server/http { Anyone, Created, NoLimit, Reply, Request, Response, SignedIn }
+import server/http { Anyone, Created, NoLimit, Reply, Request, Response }
 import server/members { Member }
 import server/verbs { Verbs }
-import ./access { Admin, Job }
+import ./access { Admin, Job, Technician }
 import ./paging { Listing, Wanted }
 import ./state { database }
 
@@ -35,16 +35,16 @@ fn begin_session(_: Anyone<NoLimit>, request: Request) -> Response {
   })
 }
 
-fn end_session(caller: SignedIn<Text>, request: Request) -> Response {
-  members.log_out(request, caller, database)
+fn end_session(technician: Technician, request: Request) -> Response {
+  members.log_out(request, technician.caller, database)
 }
 
 data PasswordChange is Json { old_password: Password, new_password: Password }
 
-fn change_password(caller: SignedIn<Text>, request: Request, change: PasswordChange) -> Response {
+fn change_password(technician: Technician, request: Request, change: PasswordChange) -> Response {
   members.new_password(
     request,
-    caller,
+    technician.caller,
     change.old_password,
     change.new_password,
     database,
@@ -66,16 +66,16 @@ fn add(admin: Admin, request: Request, new: NewPerson) -> Response {
   }
 
   password = members.hash_password(new.password, database)
-  database.write(request, admin, (_, tx) => {
+  database.write(request, admin.caller, (_, tx) => {
     member = members.add_account(edit tx, new.name, password, database)
-    members.set_role(edit tx, member.id, new.job.rank, members.as_staff(admin), database)
+    members.set_role(edit tx, member.id, new.job.rank, members.as_staff(admin.caller), database)
     Created(Person { id: member.id, name: member.name, job: new.job }).respond()
   })
 }
 
 fn remove(admin: Admin, request: Request, id: Str) -> Response {
-  database.write(request, admin, (_, tx) => {
-    members.remove_account(edit tx, id, members.as_staff(admin), database)
+  database.write(request, admin.caller, (_, tx) => {
+    members.remove_account(edit tx, id, members.as_staff(admin.caller), database)
     http.empty(204)
   })
 }

@@ -16,6 +16,11 @@ pub fn respond(request: Request, failure: Error) -> Response {
   )
 }
 
+// These are the library's words for an unknown name in a body.
+pub fn unknown_name(name: Str) -> Error {
+  error.with_field(error.bad_request("isn't a known field", code: "unknown_name"), name)
+}
+
 pub fn id_taken(id: Str) -> Error {
   error.with_sentence(error.conflict(code: "id_taken"), `The id {id} is taken.`, [("id", id)])
 }
