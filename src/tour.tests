@@ -58,7 +58,7 @@ pub fn writes(admin: TestClient) -> List<Stop> {
 // Each of these ends the admin's session.
 pub const session_ends: List<Stop> = [
   stop("POST /logout"),
-  stop("POST /password", `{"old_password":"admin password","new_password":"a new password"}`),
+  stop("POST /password", `{"old_password":"admin password","new_password":"other password"}`),
 ]
 
 pub fn saved_records() -> List<StoredRow> {

@@ -1,5 +1,6 @@
-import server/scenarios { Checkpoint, checkpoint, start }
+import server/scenarios { Checkpoint, TestClient, anonymous, checkpoint, set_disk_fault, start }
 import ./helpers { example, hire, log_in, with_server }
+import ./tour
 
 fn lines_with(since: Checkpoint, texts: [Str]) -> List<Text> {
   since.log_lines().filter(line => texts.all(text => line.contains(text)))
@@ -49,5 +50,62 @@ test "the log says who added each record, once, and has no name or contact" with
 
     expect lines_with(since, ["added", "household 1001"]) is [line] and line.contains(id)
     expect not since.was_logged("Test Name") and not since.was_logged("ward 9")
+  })
+}
+
+// The records and the accounts that the service lists, in the trail's words.
+data Listed { records: List<Text>, accounts: List<Text> }
+
+fn listed(admin: TestClient) -> Listed {
+  records = ["model", "unit", "strand", "household"].flat_map(kind => {
+    page = admin.get("/{kind}s")
+    List.filled_by(page.int_at("items.size"), i => "{kind} {page.text_at("items.{i}.id")}")
+  })
+
+  staff = admin.get("/staff")
+  accounts = List.filled_by(staff.int_at("items.size"), i => {
+    "account {staff.text_at("items.{i}.id")} named {staff.text_at("items.{i}.name")}"
+  })
+
+  Listed { records, accounts }
+}
+
+// Expects the trail to tell of just the records that come and the accounts that go.
+fn watch(admin: TestClient, work: fn()) {
+  (before, since) = (listed(admin), checkpoint())
+  work()
+  after = listed(admin)
+  admin_id = admin.get("/staff").text_at("items.0.id")
+  added = after.records.filter(record => not before.records.has(record))
+  removed = before.accounts.filter(account => not after.accounts.has(account))
+  expect since.log_lines().filter_map(line => copy line.cut_text("trail: ").1)
+    == added.map(record => "caller {admin_id} added {record}")
+      + removed.map(account => "removed {account}")
+}
+
+test "the trail is true of every write, whether it's refused, done or retried" with scenarios {
+  with_server(() => {
+    since = checkpoint()
+    admin = example()
+    for i, write in tour.writes(admin) {
+      keyed = admin.with_header("idempotency-key", "job-{i}")
+      watch(admin, () => {
+        expect write.send(anonymous()).status() == 401
+        expect write.send(keyed, "?name=Sita").status() == 400
+        set_disk_fault(:full)
+        expect write.send(keyed).status() == 507
+        set_disk_fault(:ok)
+      })
+
+      for client in [keyed, keyed, admin] {
+        watch(admin, () => { _ = write.send(client) })
+      }
+    }
+
+    for stop in tour.reads + tour.session_ends { _ = stop.send(log_in("admin")) }
+    secrets = [
+      "Maya", "Sita", "ward 4", "ward 5", "admin password", "long password", "other password",
+    ]
+    expect secrets.filter(text => since.was_logged(text)) == []
   })
 }
