@@ -28,6 +28,7 @@
 16. Swapping the same two ports again puts every record back as it was.
 17. A write that's retried with its `idempotency-key` within 30 days is never done a second time.
 18. A request that's refused for a name in its query changes nothing.
+19. No password, and no household's name or contact, is ever logged.
 
 ## Other rules
 - Only one cooperative's staff use the service. Nobody can sign themselves up.
@@ -99,5 +100,5 @@
 - Admins who were saved before admins could be removed count as added at the same time, before any
   new one. They can't remove one another.
 - To change the job or forgotten password of other staff, an admin removes and adds them.
-- The log names the record that each edit or delete is about, so a household's id stays there after
-  the household is deleted.
+- The log's `trail:` line is written just after its change is saved, so a crash between the two
+  loses the line. A name or an id in it may be in double quotes.

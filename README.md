@@ -15,8 +15,16 @@ It listens on `HOST` and `PORT` (127.0.0.1:8080), and keeps its data in the fold
 The two `ADMIN_` settings add an admin, and are only needed once. To serve other machines, put it
 behind a proxy that does TLS, and set `STET_BEHIND_PROXY=https`.
 
-The log keeps a trail of who changed what. It has the id of each household that's edited or deleted,
-even once the household is gone. So use a member number for the id, and not a name.
+The log keeps a trail of who changed what. Each write has a line with its caller's id and the id in
+its path. `GET /staff` says whose each id is. An added model, unit, strand or household gets another
+line once it's saved, and so does a removed account:
+
+    trail: caller m066483594407… added household 1001
+    trail: removed account m066483594407… named tech-1
+
+The log never has a password, or a household's name or contact. It keeps a household's id even once
+the household is gone, so use a member number for the id, and not a name. An id of up to 63
+characters is logged whole. One of 64 may be shortened to its first 46 and a hash.
 
 ### Replacing an admin
 
@@ -227,6 +235,7 @@ These are only tested:
 - Which refusal a swap gets.
 - That a write isn't done again when it's retried with its `idempotency-key` within 30 days (17).
 - That a wrong name in a query is refused, and changes nothing (18).
+- What the log has, and what it never has (19).
 - Which admin may remove which, that a removed one is shut out, and that the last one stays (11).
   Just the choice of a new admin's rank is proved: it's above that of all the staff who are listed.
 - Signing in, which job may call each route, and that outsiders can't tell that a household exists.

@@ -8,6 +8,7 @@ import server/verbs { Verbs }
 import ./access { Admin, Job, Technician }
 import ./paging { Listing, Wanted }
 import ./state { database }
+import ./trail
 
 pub fn add_routes(edit router: http.Router<Text>) {
   router.write("POST /logout", end_session)
@@ -75,7 +76,9 @@ fn add(admin: Admin, request: Request, new: NewPerson) -> Response {
 
 fn remove(admin: Admin, request: Request, id: Str) -> Response {
   database.write(request, admin.caller, (_, tx) => {
+    member = error.found(tx.members.get(id))
     members.remove_account(edit tx, id, members.as_staff(admin.caller), database)
+    trail.removed(edit tx, member)
     http.empty(204)
   })
 }

@@ -8,6 +8,7 @@ import ./fields { Label, Name, Remark }
 import ./paging { Listing, Wanted }
 import ./refusals
 import ./state { database, Household, State }
+import ./trail
 import ./validity
 
 pub fn enroll(edit state: State, id: Label, take household: Household) {
@@ -73,8 +74,9 @@ fn show(_: Technician, id: Label) -> HouseholdRecord {
 }
 
 fn create(technician: Technician, request: Request, new: HouseholdRecord) -> Response {
-  database.write(request, technician.caller, (state, _) => {
+  database.write(request, technician.caller, (state, tx) => {
     enroll(edit state, new.id, Household { name: new.name, contact: new.contact, unit: new.unit })
+    trail.added(edit tx, :household, new.id)
     Created(new).respond()
   })
 }

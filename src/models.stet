@@ -13,6 +13,7 @@ import ./paths_in_use
 import ./refusals
 import ./soundness
 import ./state { database, State }
+import ./trail
 import ./true_edit
 import ./validity
 import ./wiring
@@ -151,8 +152,9 @@ fn show(_: Technician, id: Label) -> ModelRecord {
 }
 
 fn create(engineer: Engineer, request: Request, new: ModelRecord) -> Response {
-  database.write(request, engineer.caller, (state, _) => {
+  database.write(request, engineer.caller, (state, tx) => {
     define(edit state, new.id, new.model.value)
+    trail.added(edit tx, :model, new.id)
     Created(new).respond()
   })
 }

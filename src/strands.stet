@@ -8,6 +8,7 @@ import ./fields { Label, Loss, Remark }
 import ./paging { Listing, Wanted }
 import ./refusals
 import ./state { database, End, State, Strand }
+import ./trail
 import ./wiring
 
 pub fn connect(edit state: State, id: Label, take strand: Strand) {
@@ -84,7 +85,7 @@ fn show(_: Technician, id: Label) -> StrandRecord {
 }
 
 fn create(technician: Technician, request: Request, new: StrandRecord) -> Response {
-  database.write(request, technician.caller, (state, _) => {
+  database.write(request, technician.caller, (state, tx) => {
     connect(edit state, new.id, Strand {
       a: new.a,
       b: new.b,
@@ -92,6 +93,7 @@ fn create(technician: Technician, request: Request, new: StrandRecord) -> Respon
       note: new.note,
     })
 
+    trail.added(edit tx, :strand, new.id)
     Created(new).respond()
   })
 }

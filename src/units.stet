@@ -9,6 +9,7 @@ import ./fields { Label, Remark }
 import ./paging { Listing, Wanted }
 import ./refusals
 import ./state { database, State, Unit }
+import ./trail
 import ./wiring
 
 pub fn install(edit state: State, id: Label, take unit: Unit) {
@@ -77,8 +78,9 @@ fn show(_: Technician, request: Request, id: Label) -> UnitDetails {
 }
 
 fn create(technician: Technician, request: Request, new: UnitRecord) -> Response {
-  database.write(request, technician.caller, (state, _) => {
+  database.write(request, technician.caller, (state, tx) => {
     install(edit state, new.id, Unit { model: new.model, location: new.location })
+    trail.added(edit tx, :unit, new.id)
     Created(new).respond()
   })
 }
