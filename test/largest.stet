@@ -1,35 +1,16 @@
 // Runs the built server on the largest model, with every port in use, at the end of a long chain.
 // Then it adds 100,000 households, replaces a unit that has 20,000 of them behind it, and swaps
 // two ports of the largest unit.
-// It starts in an empty folder, with the program's path in PROGRAM and its address in URL.
 import exec
 import json
-import settings
 import tasks
 import web
+import ./program { log_in, post, start }
 
 const outputs = 2047
 const adapters = 500
 const crowd = 100_000
 const most_loss = 10_000
-const password = "a long password"
-
-fn start() -> exec.Child {
-  program = settings.program("PROGRAM") else panic("PROGRAM isn't set")
-  options = exec.Start {
-    output: :pipe,
-    error: :inherit,
-    overrides: exec.any_environment(),
-    settings: [
-      exec.EnvVar { name: "ADMIN_NAME", value: "admin" },
-      exec.EnvVar { name: "ADMIN_PASSWORD", value: password },
-    ],
-  }
-
-  :started(server) = exec.start(program, options) else panic("the server didn't start")
-  if Exec.stream(server, :output)?.next() is none { panic("the server didn't start") }
-  server
-}
 
 // Port and connector names are as long as they can be.
 fn long(n: Int) -> Text { n.zero_pad(64) }
@@ -50,10 +31,6 @@ fn model_fields(role: Str, port_count: Int, has_paths: Bool = true) -> json.Writ
 
 data InnerPath is json.Json { from: Text, to: Text, loss_cdb: Int }
 data End is json.Json { unit: Text, port: Text, connector: Text }
-
-fn post(api: web.Client, path: Url, take body: json.Writer) -> json.Doc {
-  json.parse(api.post(path, :json(body.finish())).body)
-}
 
 fn install(api: web.Client, id: Str, model: Str) {
   _ = post(api, "/units", json.object().put("id", id).put("model", model))
@@ -195,10 +172,8 @@ fn check_port_swap(api: web.Client) {
 }
 
 fn main() {
-  url = settings.url("URL") else panic("URL isn't set")
-  var api = web.Client { site: web.site(url) }, server = start()
-  login = post(api, "/login", json.object().put("name", "admin").put("password", password))
-  api.auth = web.bearer_from_secret(login.at("token").text(), url)
+  var server = start()
+  api = log_in()
   build_network(api)
   remove_and_restore_paths(api)
 
