@@ -260,3 +260,8 @@ An edit of a model checks all of its units and their strands, and is refused wit
 takes over a second. That happened with 600,000 units of one model, and with 230,400 strands between
 units that had the longest names. An edit that drops a free path, without `remove_paths`, goes over
 the units once more, and takes about 40% longer.
+
+`stet test --scripts` leaves out the slowest check, which is of the largest possible cut:
+
+    stet build
+    PROGRAM=tmp/main DATA=$(mktemp -d) PORT=8081 URL=http://127.0.0.1:8081 stet run slow/widest_cut.stet

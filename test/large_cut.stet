@@ -7,9 +7,10 @@ import tasks
 import web
 import ./program { log_in, start }
 
-const crowd = 100_000
+pub const crowd = 100_000
 
-fn build_network(api: web.Client) {
+// The whole crowd is behind one strand, and each name and contact repeats the letter.
+pub fn build_network(api: web.Client, letter: Str) {
   for (kind, body) in [
     ("models", `{"id":"olt","role":"source","ports":{"pon":{"accepts":["sc"]}}}`),
     ("models", `{"id":"ont","role":"terminal","ports":{"pon":{"accepts":["sc"]}}}`),
@@ -23,9 +24,13 @@ fn build_network(api: web.Client) {
   ] {
     _ = api.post("/{kind}", :json(body))
   }
+
+  _ = tasks.map_index(crowd, max_tasks: 64, n => {
+    _ = api.post("/households", :json(household(n, letter)))
+  })
 }
 
-fn id(n: Int) -> Text { n.zero_pad(64) }
+pub fn id(n: Int) -> Text { n.zero_pad(64) }
 
 fn household(n: Int, letter: Str) -> Text {
   json.object()
@@ -37,7 +42,7 @@ fn household(n: Int, letter: Str) -> Text {
 }
 
 // The list takes hundreds of megabytes, so it's compared by its hash.
-fn hash_of_list(letter: Str) -> [u8; 32] {
+pub fn hash_of_list(letter: Str) -> [u8; 32] {
   var hash = Sha256.new()
   hash.add(`{"households":[`)
   for n in 0..crowd {
@@ -49,7 +54,7 @@ fn hash_of_list(letter: Str) -> [u8; 32] {
   hash.digest()
 }
 
-fn begin_cut(api: web.Client) -> web.Call {
+pub fn begin_cut(api: web.Client) -> web.Call {
   body = `{"strands":["feeder"]}`
   api.open("/cut-check", web.Request {
     method: "POST",
@@ -58,7 +63,7 @@ fn begin_cut(api: web.Client) -> web.Call {
   })
 }
 
-fn hash_of_reply(take cut: web.Call) -> [u8; 32] {
+pub fn hash_of_reply(take cut: web.Call) -> [u8; 32] {
   var hash = Sha256.new(), piece = List<u8>()
   while cut.next(edit piece) { hash.add(piece) }
   hash.digest()
@@ -67,11 +72,7 @@ fn hash_of_reply(take cut: web.Call) -> [u8; 32] {
 fn main() {
   server = start()
   api = log_in()
-  build_network(api)
-  _ = tasks.map_index(crowd, max_tasks: 64, n => {
-    _ = api.post("/households", :json(household(n, "घ")))
-  })
-
+  build_network(api, "घ")
   if hash_of_reply(begin_cut(api)) != hash_of_list("घ") { panic("the cut's list is wrong") }
 
   if exec.stop(server, :term, 10s) is not :exited(0) { panic("the server didn't stop cleanly") }
