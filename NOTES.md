@@ -10,7 +10,8 @@
 2. A strand is only ever in a port that exists and accepts its connector.
 3. No edit of a model removes a port that's in use.
 4. A household's loss is the exact sum of the strands and inner paths between it and its source.
-5. A cut's list has every household that would lose its light, and nobody else.
+5. A cut's list has every household that would lose its light, and nobody else, however long their
+   names and contacts.
 6. A replacement that's said to fit leaves no household in the dark.
 7. Only staff see or change the records, and only an engineer or an admin changes a model.
 8. A saved model has at most one way into each port, so a household has at most one light path.
@@ -79,6 +80,9 @@
 - A free port's margin goes by its source's budget alone, so a terminal may leave less to spare.
 - A cut doesn't list a household that's dark already. A unit that fails cuts all of its strands. An
   unknown id is refused.
+- A cut's list shows the records as they were when it was asked for, however long it takes to read.
+  If the server stops meanwhile, or the reader loses their sign-in, the reply breaks off and isn't
+  valid JSON.
 - A model could replace a unit if it has the same role, every strand has a port of its own that
   accepts it, and light still passes between those ports wherever it does today. So a two-way path
   between two of them has to stay two-way. It also has to harm no household.

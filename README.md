@@ -139,6 +139,8 @@ An engineer may do all that a technician may, and an admin all that an engineer 
 - A model's `role` is `source`, `passive` or `terminal`.
 - A trace's `status` is `lit`, or says what's at `ends_at`: `unplugged` (no strand), `dead_end`
   (no inner path leads there, as in a splitter that's the wrong way round) or `looped`.
+- A cut lists up to 100,000 households in one reply, whatever their names and contacts. A larger one
+  isn't refused, but it isn't promised either.
 - A replacement's problems are `different_role`, `missing_port`, `wrong_connector`, `shared_port`
   and `missing_path`. If it has none of those, it has `over_budget` for each `household` it harms.
 - A PUT takes the whole record without its `id`.
@@ -227,6 +229,7 @@ These are only tested:
 - That a dark trace begins at the terminal's real port.
 - That a cut or a replacement lists each household once and in order. That a replacement lists each
   path once for each direction, so a two-way path twice, and which `problems` it gives.
+- That a cut's reply has the whole of its list, with 100,000 households of any size.
 - Which households `margin_below` lists, and its pages. The order of free ports, and their `accepts`.
 - That a cut along a trunk costs about one pass over it, however many units or strands it names, and
   that judging a replacement's households costs a few.
@@ -248,8 +251,11 @@ margins. Random restarts and removals compare the admins with a plain list.
 
 With 100,000 households on four cores, it used 90 MB. A trace took under a millisecond, a cut of
 the whole network 0.5 s, and an edit of the model that every household used 0.4 s. On a trunk of
-288 fibers, a cut that named all 500 of its closures took 1 s. A cut of 100,000 households whose
-contacts each had 400 Devanagari characters was refused with `over_memory` (see REVIEWS.md).
+288 fibers, a cut that named all 500 of its closures took 1 s.
+
+With 100,000 households that had the longest names and contacts in Devanagari, it used 420 MB. A cut
+of them all came to 365 MB, and took about 0.5 s and 10 MB more memory. Until a cut's list has been
+read, the old version of any record that's changed stays in memory too.
 
 With 100,000 households that had the longest ids, behind 2,047-way splitters and trunks of 500 units,
 it used about 200 MB. A check or a replacement with 20,000 of them behind the unit took about 0.5 s.

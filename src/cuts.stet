@@ -5,7 +5,7 @@ import server/http { Request }
 import server/verbs { Verbs }
 import ./access { Technician }
 import ./fields { Label }
-import ./households { HouseholdRecord }
+import ./households
 import ./light
 import ./refusals
 import ./state { database, State }
@@ -58,21 +58,33 @@ fn severed(state: State, cut: Cut) -> List<Label> {
   ids.keys()
 }
 
-pub fn add_routes(edit router: http.Router<Text>) { router.read("POST /cut-check", check_cut) }
+pub fn add_routes(edit router: http.Router<Text>) {
+  // Unlike other reads, which have 30 s, a stream never goes on past its limit on CPU time.
+  router.with(http.Options { cpu: 30s }, group => group.stream("POST /cut-check", check_cut))
+}
 
-data Affected is Json { households: List<HouseholdRecord> }
-
-fn check_cut(_: Technician, request: Request, cut: Cut) -> Affected {
+// The list can take hundreds of megabytes, so it's sent a batch at a time.
+fn check_cut(_: Technician, edit out: http.Stream, request: Request, cut: Cut) {
   error.check(
     not (cut.strands.is_empty() and cut.units.is_empty()),
     "Name a strand or a unit.",
     code: "empty_cut",
   )
-  database.read(request, state => {
-    Affected {
-      households: affected(state, cut).map(id => {
-        households.record(id, state.households.get(id) else panic("it has just been found"))
-      }),
+
+  // This is held until the list has been read, so that changes made meanwhile can't spoil it.
+  state = database.state()
+  ids = request.compute(() => affected(state, cut))
+  out.send_with(http.json(200, ""), to => {
+    to.add(`{"households":[`)
+    for i, batch in ids.chunks(100) {
+      if i > 0 { to.add(",") }
+      to.add(batch.map(id => household_json(state, id)).join(","))
     }
+
+    to.add("]}")
   })
+}
+
+fn household_json(state: State, id: Label) -> Text {
+  json.encode(households.record(id, state.households.get(id) else panic("it has just been found")))
 }

@@ -1,6 +1,6 @@
 import random
 import tasks
-import server/scenarios { TestClient }
+import server/scenarios { TestClient, wait, write }
 import ./helpers { add_household, refusal, village, with_server }
 import ./trunk { Head }
 
@@ -45,6 +45,32 @@ test "a mistyped cut is refused, and isn't called harmless" with scenarios {
     expect refusal(admin.post("/cut-check", `{"units":["olt-2"]}`)) == "422 unknown_unit"
     expect refusal(admin.post("/cut-check", `{}`)) == "400 empty_cut"
     expect admin.post("/cut-check", `{"units":["ont-3"],"strand":["feeder"]}`).status() == 400
+  })
+}
+
+test "a long list is of the moment it was asked for, however slowly it's read" with scenarios {
+  with_server(() => {
+    admin = village()
+    letters = ["घ", "😀", "\"", "\u{1}"]
+    homes = List.filled_by(200, n => {
+      letter = letters[n % letters.size]
+      home = json.object().put("id", n.zero_pad(3)).put("name", letter.repeat(200))
+      home.put("contact", letter.repeat(1000)).put("unit", "ont-1").finish()
+    })
+
+    for home in homes { expect admin.post("/households", home).status() == 201 }
+    cut = `{"strands":["drop-1"]}`
+    expected = `{"households":[` + "{homes.join(",")},{admin.get("/households/home-1").body}]}"
+    expect admin.post("/cut-check", cut).body == expected
+
+    headers = admin.headers.map(((name, value)) => "{name}: {value}\r\n").join("")
+    head = "POST /cut-check HTTP/1.1\r\nhost: localhost\r\n{headers}content-length: {cut.size}"
+    expect write("slow", "{head}\r\n\r\n{cut}", 0s).all(reply => reply.end is :gave_up)
+    wait(1s)
+    expect admin.delete("/households/199").status() == 204
+    expect admin.put("/households/home-1", `{"name":"Rai","unit":"ont-2"}`).status() == 200
+    expect add_household(admin, "newcomer", "ont-1").status() == 201
+    expect write("slow", "", 10s).map(reply => copy reply.body) == [expected]
   })
 }
 
