@@ -4,6 +4,9 @@
 - Is it right to refuse a swap that would put an end in a port that doesn't accept its connector?
   The ticket has each end keep its connector and lists no such refusal, but that swap would break
   rule 2. So it gets 422 `wrong_connector`, as an edit of the strand would.
+- May signing in and out stay outside rule 17? `POST /login`, `/logout` and `/password` ignore the
+  key. A retry from a new session would log that one out too, or change the password again if it had
+  been changed back meanwhile. None of them touches the network's records.
 
 ## Rules that must always hold
 1. A port never holds two strands.
@@ -43,6 +46,12 @@
 - A write that's retried with its `idempotency-key` gets the first reply if that was within 4 MiB,
   which has room for a replacement's 20,000 households. Otherwise it gets 409 `already_done`. If the
   server's memory was half full, that limit is 2,000 bytes.
+- Nothing is kept of a request that has a password, so its retry never gets the first reply:
+  - `POST /staff` gets 409 `already_done`.
+  - `POST /password` gets 401, since the first ended its session. From a new session it gets 403
+    `bad_password`, since the old password is now wrong.
+  - `POST /login` begins another session.
+- A retried `POST /logout` gets 401.
 - A key belongs to the account that sent it. Each may have 3,000,000 in 30 days, which is 100,000 a
   day, and one more gets 429.
 - A query's names are judged before its values, the path's id and the body, and so before 403

@@ -155,6 +155,7 @@ An engineer may do all that a technician may, and an admin all that an engineer 
 - To retry a write safely, send the same `idempotency-key` header each time. A key lasts 30 days,
   and after that the write would be done again. The first reply is kept that long too, so it may name
   a household that has since been deleted. Each key takes about 500 bytes of memory, plus its reply.
+  No reply is kept for a request that has a password (see NOTES.md).
 
 NOTES.md has the finer rules.
 
@@ -237,6 +238,7 @@ These are only tested:
 - Which refusal an edit of a model gets, and which path and unit its message names.
 - Which refusal a swap gets.
 - That a write isn't done again when it's retried with its `idempotency-key` within 30 days (17).
+  That leaves out `/login`, `/logout` and `/password`, which ignore the key.
 - That a wrong name in a query is refused, and changes nothing (18).
 - What the log has, and what it never has (19).
 - Which admin may remove which, that a removed one is shut out, and that the last one stays (11).

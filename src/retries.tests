@@ -1,5 +1,5 @@
 // What a write gets when it's sent again with its idempotency key.
-import server/scenarios { day, kill, start, wait }
+import server/scenarios { anonymous, count_writes_containing, day, kill, start, wait }
 import ./helpers { example, her_loss, log_in, put_strand, refusal, with_server }
 import ./tour
 
@@ -63,5 +63,28 @@ test "no write is done again within 30 days, even after a restart" with scenario
         expect retried.status() == replies[i].status() and retried.body == replies[i].body
       }
     }
+  })
+}
+
+test "a request that has a password never gets its first reply again" with scenarios {
+  with_server(() => {
+    hiring = log_in("admin").with_header("idempotency-key", "job-1")
+    person = `{"name":"eng","password":"eng password","job":"engineer"}`
+    expect hiring.post("/staff", person).status() == 201
+    expect refusal(hiring.post("/staff", person)) == "409 already_done"
+    expect hiring.get("/staff").body.count(`"eng"`) == 1
+
+    stranger = anonymous().with_header("idempotency-key", "job-2")
+    login = `{"name":"eng","password":"eng password"}`
+    first_token = stranger.post("/login", login).text_at("token")
+    expect stranger.post("/login", login).text_at("token") != first_token
+
+    changing = log_in("eng").with_header("idempotency-key", "job-3")
+    change = `{"old_password":"eng password","new_password":"only eng knows"}`
+    changed = changing.post("/password", change)
+    expect changing.post("/password", change).status() == 401
+    expect refusal(changing.with_login(changed).post("/password", change)) == "403 bad_password"
+
+    expect ["eng password", "only eng knows"].all(text => count_writes_containing(text) == 0)
   })
 }
