@@ -1,9 +1,6 @@
 # Notes
 
 ## Open questions
-- Is it right to refuse a swap that would put an end in a port that doesn't accept its connector?
-  The ticket has each end keep its connector and lists no such refusal, but that swap would break
-  rule 2. So it gets 422 `wrong_connector`, as an edit of the strand would.
 - May signing in and out stay outside rule 17? `POST /login`, `/logout` and `/password` ignore the
   key. A retry from a new session would log that one out too, or change the password again if it had
   been changed back meanwhile. None of them touches the network's records.
@@ -75,7 +72,7 @@
   `remove_paths=false` is the same as leaving it out. `1`, `yes` and `on` also mean true, and `0`,
   `no` and `off` false. A value that means neither, or an empty one, gets 400 before the model is
   looked up, as a malformed body does.
-- If two people edit one record, the later edit wins, with no warning.
+- If two people edit one record, the later edit wins with no warning, even over a swap.
 - A model can't be deleted while it has units, nor a unit while it has strands or households.
 - Several households may share one terminal.
 - A source or a terminal model may have a budget of 0 to 100 dB. A PUT that leaves it out removes it,
@@ -98,7 +95,8 @@
 - A replacement harms a household that's lit today if it would then be over budget, and its margin
   either falls or was null. Budgets are judged only if the model has no other problem, and otherwise
   `households` is empty.
-- `?allow_over_budget=true` skips that problem and no other. It's read as `remove_paths` is.
+- So a replacement may leave a household with no budget, and never harms one that's dark today.
+- `?allow_over_budget=true` skips `over_budget` and no other problem. It's read as `remove_paths` is.
 - A replacement's `households` are those whose light would afterward start at, cross or end at the
   unit. So one that would stay dark isn't listed, even if the unit is its own terminal.
 - In a replacement, the technician says which ports change names, and the service doesn't search for

@@ -95,6 +95,9 @@ A replacement doesn't fit if it would put a lit household over budget, or furthe
 emergency, add `?allow_over_budget=true`. A free port's margin goes by the source's budget alone, so
 allow for a terminal that has a smaller one.
 
+A replacement doesn't judge households that are dark at the time. So after a repair, look at
+`/traces?margin_below=0` for any that have come back over budget.
+
 Models that were saved before there were budgets have none. Once you've given one a budget, a
 version from before then won't open the data.
 
