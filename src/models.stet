@@ -39,6 +39,9 @@ pub fn define(edit state: State, id: Label, take model: Model) {
 
   // A new model has no units yet, so it changes no unit's role.
   claim if succeeds and validity.all_units_have_models(old state) { not has_units(old state, id) }
+  claim every other: Label {
+    other == id or identical(state.models.row(other), (old state).models.row(other))
+  }
 
   if model.flaw() is some(flaw) { fail refusals.flawed_model(flaw) }
   if state.models.has(id) { fail refusals.id_taken(id) }
