@@ -95,8 +95,8 @@
 - A replacement harms a household that's lit today if it would then be over budget, and its margin
   either falls or was null. Budgets are judged only if the model has no other problem, and otherwise
   `households` is empty.
-- So a replacement may leave a household with no budget, and never harms one that's dark today.
-- `?allow_over_budget=true` skips `over_budget` and no other problem. It's read as `remove_paths` is.
+- A replacement may leave a household with no budget, and doesn't judge one that's dark today.
+- `?allow_over_budget=true` skips just the `over_budget` problem. It's read as `remove_paths` is.
 - A replacement's `households` are those whose light would afterward start at, cross or end at the
   unit. So one that would stay dark isn't listed, even if the unit is its own terminal.
 - In a replacement, the technician says which ports change names, and the service doesn't search for
