@@ -1,10 +1,5 @@
 # Notes
 
-## Open questions
-- May signing in and out stay outside rule 17? `POST /login`, `/logout` and `/password` ignore the
-  key. A retry from a new session would log that one out too, or change the password again if it had
-  been changed back meanwhile. None of them touches the network's records.
-
 ## Rules that must always hold
 1. A port never holds two strands.
 2. A strand is only ever in a port that exists and accepts its connector.
@@ -28,6 +23,7 @@
     refused changes nothing at all.
 16. Swapping the same two ports again puts every record back as it was.
 17. A write that's retried with its `idempotency-key` within 30 days is never done a second time.
+    That leaves out `POST /login`, `/logout` and `/password`, which ignore the key.
 18. A request that's refused for a name in its query changes nothing.
 19. No password, and no household's name or contact, is ever logged.
 
