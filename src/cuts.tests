@@ -1,7 +1,7 @@
 import random
 import tasks
 import server/scenarios { TestClient, wait, write }
-import ./helpers { add_household, refusal, village, with_server }
+import ./helpers { add_household, example, refusal, village, with_server }
 import ./trunk { Head }
 
 fn who(client: TestClient, cut: Str) -> List<Text> {
@@ -45,6 +45,15 @@ test "a mistyped cut is refused, and isn't called harmless" with scenarios {
     expect refusal(admin.post("/cut-check", `{"units":["olt-2"]}`)) == "422 unknown_unit"
     expect refusal(admin.post("/cut-check", `{}`)) == "400 empty_cut"
     expect admin.post("/cut-check", `{"units":["ont-3"],"strand":["feeder"]}`).status() == 400
+  })
+}
+
+test "a cut's body may have 64 KiB" with scenarios {
+  with_server(() => {
+    admin = example()
+    cut = `{"strands":["feeder"]}`
+    expect who(admin, cut.pad_end(65_536)) == ["1042"]
+    expect refusal(admin.post("/cut-check", cut.pad_end(65_537))) == "413 too_large"
   })
 }
 

@@ -1,6 +1,7 @@
+import json
 import server/scenarios { anonymous }
 import server/two_worlds
-import ./helpers { add_household, hire, log_in, put_strand, refusal, village, with_server }
+import ./helpers { add_household, example, hire, log_in, put_strand, refusal, village, with_server }
 
 test "a household is served by a terminal, which neighbors may share" with scenarios {
   with_server(() => {
@@ -28,6 +29,26 @@ test "a terminal stays until its households have moved or left" with scenarios {
     expect admin.delete("/households/home-3").status() == 204
     expect admin.get("/households/home-3").status() == 404
     expect admin.put("/households/home-3", moved).status() == 404
+  })
+}
+
+fn details(name: Str, contact: Str) -> Text {
+  json.object().put("name", name).put("contact", contact).put("unit", "ont-1").finish()
+}
+
+test "a name has 1 to 200 characters, and a contact up to 1,000" with scenarios {
+  with_server(() => {
+    admin = example()
+    (name, contact) = ("घ".repeat(200), "घ".repeat(1000))
+    expect admin.put("/households/1042", details(name, contact)).status() == 200
+    for (body, field) in [
+      (details("{name}घ", contact), "name"),
+      (details("   ", contact), "name"),
+      (details(name, "{contact}घ"), "contact"),
+    ] {
+      reply = admin.put("/households/1042", body)
+      expect reply.status() == 400 and reply.text_at("field") == field
+    }
   })
 }
 

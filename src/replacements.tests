@@ -1,6 +1,8 @@
 import tasks
 import server/scenarios { Reply, TestClient }
-import ./helpers { add_strand, refusal, village, with_server }
+import ./helpers {
+  add_strand, example, her_loss, install_unit, put_strand, refusal, village, with_server,
+}
 
 // Another maker's splitter, whose ports have other names. Port 3 takes another kind of connector.
 const three_way = `{"id":"three-way","role":"passive","ports":{"com":{"accepts":["splice"]},`
@@ -116,5 +118,25 @@ test "a replacement can't take away a port that's plugged at the same time" with
     )
 
     expect statuses == (200, 422) or statuses == (409, 201)
+  })
+}
+
+test "a two-way path is listed once each way, and both ways have to stay" with scenarios {
+  with_server(() => {
+    admin = example()
+    expect install_unit(admin, "pig-1", "pigtail").status() == 201
+    expect put_strand(admin, "feeder", "olt-1 pon sc-upc", "pig-1 tail splice", 215).status() == 200
+    expect put_strand(admin, "drop-1", "pig-1 plug sc-apc", "ont-1 pon sc-apc", 43).status() == 200
+    expect her_loss(admin) == "283"
+
+    same = ask(admin, "pig-1", `{"model":"pigtail"}`)
+    expect same.json_at("fits") == "true"
+    expect same.json_at("paths")
+      == `[{"from":"tail","to":"plug","loss_cdb":25,"new_loss_cdb":25},`
+        + `{"from":"plug","to":"tail","loss_cdb":25,"new_loss_cdb":25}]`
+
+    expect ask(admin, "pig-1", `{"model":"1x2","ports":{"tail":"in","plug":"out1"}}`).body
+      == `{"fits":false,"problems":[{"problem":"missing_path","from":"plug","to":"tail"}],`
+        + `"paths":[{"from":"tail","to":"plug","loss_cdb":25,"new_loss_cdb":350}],"households":[]}`
   })
 }

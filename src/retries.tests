@@ -1,6 +1,6 @@
 // What a write gets when it's sent again with its idempotency key.
 import server/scenarios { anonymous, count_writes_containing, day, kill, start, wait }
-import ./helpers { example, her_loss, log_in, put_strand, refusal, with_server }
+import ./helpers { example, her_loss, hire, install_unit, log_in, put_strand, refusal, with_server }
 import ./tour
 
 test "a swap that's retried weeks later isn't undone" with scenarios {
@@ -62,6 +62,33 @@ test "no write is done again within 30 days, even after a restart" with scenario
       } else {
         expect retried.status() == replies[i].status() and retried.body == replies[i].body
       }
+    }
+  })
+}
+
+test "a refusal doesn't use up a key, and a write that's done does" with scenarios {
+  with_server(() => {
+    admin = example()
+    keyed = admin.with_header("idempotency-key", "job-1")
+    expect refusal(install_unit(keyed, "ont-2", "prism")) == "422 unknown_model"
+    expect install_unit(keyed, "ont-2", "ont").status() == 201
+    expect refusal(install_unit(keyed, "ont-3", "ont")) == "409 key_reused"
+    expect admin.get("/units/ont-3").status() == 404
+  })
+}
+
+test "a key belongs to one account, and is forgotten after 30 days" with scenarios {
+  with_server(() => {
+    _ = hire(example(), "tara", "technician")
+    for (name, delay, loss) in [
+      ("admin", 0s, "618"),
+      ("tara", 0s, "608"),
+      ("admin", day * 31, "618"),
+    ] {
+      wait(delay)
+      keyed = log_in(name).with_header("idempotency-key", "job-1")
+      expect keyed.post("/units/pole-7/swap-ports", `{"ports":["out1","out2"]}`).status() == 200
+      expect her_loss(keyed) == loss
     }
   })
 }

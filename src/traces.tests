@@ -43,6 +43,23 @@ test "a dark household's trace says where it stops, and has no loss" with scenar
   })
 }
 
+test "a splitter that feeds itself lights nobody, in a trace, a cut or a check" with scenarios {
+  with_server(() => {
+    admin = example()
+    expect put_strand(admin, "feeder", "pole-7 out2 sc-apc", "pole-7 in splice", 215).status()
+      == 200
+    expect ending(admin, "1042") == "looped pole-7 in null"
+    reply = admin.get("/households/1042/trace")
+    expect List.filled_by(reply.int_at("steps.size"), i => reply.int_at("steps.{i}.loss_cdb"))
+      == [43, 350, 215, 360]
+
+    expect admin.post("/cut-check", `{"units":["pole-7"]}`).json_at("households") == "[]"
+    verdict = admin.post("/units/pole-7/replacement-check", `{"model":"1x2"}`)
+    expect verdict.json_at("fits") == "true" and verdict.int_at("paths.size") == 2
+    expect verdict.json_at("households") == "[]"
+  })
+}
+
 test "a trace follows an edit of a model" with scenarios {
   with_server(() => {
     admin = village()

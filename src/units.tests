@@ -1,5 +1,5 @@
 import server/scenarios
-import ./helpers { add_models, hire, install_unit, log_in, refusal, with_server }
+import ./helpers { add_models, example, hire, install_unit, log_in, refusal, with_server }
 
 test "a technician records a unit, moves it and removes it" with scenarios {
   with_server(() => {
@@ -31,5 +31,29 @@ test "a model stays in the catalog while it has units" with scenarios {
     _ = admin.delete("/units/split-1")
     expect admin.delete("/models/splitter").status() == 204
     expect admin.delete("/models/splitter").status() == 404
+  })
+}
+
+test "a unit that can't be removed says what holds it" with scenarios {
+  with_server(() => {
+    admin = example()
+    plugged = admin.delete("/units/ont-1")
+    expect refusal(plugged) == "409 unit_in_use"
+    expect plugged.text_at("message") == "Strands are connected to this unit."
+
+    expect admin.delete("/strands/drop-1").status() == 204
+    serving = admin.delete("/units/ont-1")
+    expect refusal(serving) == "409 unit_in_use"
+    expect serving.text_at("message") == "This unit serves a household."
+  })
+}
+
+test "moving a unit can't change its model" with scenarios {
+  with_server(() => {
+    admin = example()
+    reply = admin.patch("/units/pole-7", `{"location":"x","model":"pigtail"}`)
+    expect refusal(reply) == "400 unknown_name" and reply.text_at("field") == "model"
+    unit = admin.get("/units/pole-7")
+    expect unit.text_at("model") == "1x2" and unit.text_at("location") == ""
   })
 }
