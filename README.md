@@ -136,7 +136,7 @@ An engineer may do all that a technician may, and an admin all that an engineer 
 | `GET /units/:id/free-ports` | technician | Gives the `ports` that hold no strand, each with `port`, `accepts`, and the `loss_cdb` and `margin_cdb` of any light that leaves by it |
 | `POST /cut-check` | technician | `strands`, `units`. It gives the `households` that would go dark |
 | `POST /units/:id/replacement-check` | technician | `model`, and `ports` from old names to new. It gives `fits`, `problems`, the old and new loss of the `paths` in use, and the old and new loss and margin of the `households` whose light would meet the unit. It also takes `?allow_over_budget=true` |
-| `POST /units/:id/replacement` | technician | The same. If the model fits, it swaps it in and moves the strands |
+| `POST /units/:id/replacement` | technician | The same. If the model fits, the unit takes it and its strands move to the new ports |
 | `GET /healthz` | anyone | |
 
 - A model's `role` is `source`, `passive` or `terminal`.

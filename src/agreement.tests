@@ -5,13 +5,13 @@ import ./cuts { Cut }
 import ./effects { Effect }
 import ./equipment { Flaw, InnerPath, Model, Port, Role }
 import ./fields { Budget, Label }
-import ./fit { Renames }
 import ./free_ports
 import ./households
 import ./light
 import ./models
 import ./plain { Arc, Design, Fiber, Network, Shift, Tip }
 import ./port_swaps
+import ./renaming { Renames }
 import ./replacements
 import ./state { End, Household, State, Strand, Unit }
 import ./strands
@@ -282,18 +282,20 @@ fn as_shift(effect: Effect) -> Shift {
 
 // Few random replacements fit and matter to a home, so this picks a unit that some home's light
 // meets, and a model of the same role.
-fn Pair.swap_lit_unit(edit self) {
+fn Pair.replace_lit_unit(edit self) {
   on_paths = @network.lit_homes().values().flat_map(glow => glow.units)
   unit = @rng.choice(on_paths) else return
   role = @network.design_of(unit)?.role
   alike = @network.designs.keys().filter(id => @network.designs[id].role == role)
   model = @rng.choice(alike) else panic("its own model has that role")
-  @swap_unit(unit, model, renames_ports: @rng.below(3) == 0)
+  @replace_unit(unit, model, renames_ports: @rng.below(3) == 0)
 }
 
-fn Pair.swap_unit(edit self, unit: Label, model: Label, renames_ports: Bool = true) {
+fn Pair.replace_unit(edit self, unit: Label, model: Label, renames_ports: Bool = true) {
   current = @network.design_of(unit) else return
-  var renames = Renames { ports: Map() }, names = Map<Text, Text>(), order = copy port_names
+  var renames = Renames { ports: Map() }
+  var names = Map<Text, Text>()
+  var order = copy port_names
   @rng.shuffle(edit order)
   for i, port in port_names {
     if renames_ports and current.sockets.any(socket => socket.0 == port) and @rng.below(4) > 0 {
@@ -418,8 +420,8 @@ fn work(seed: u64) -> Pair {
       5 => pair.unplug()
       6..=9 => pair.settle()
       10 => pair.leave()
-      11..=13 => pair.swap_unit(pair.label("u", unit_count), pair.label("m", model_count))
-      14..=15 => pair.swap_lit_unit()
+      11..=13 => pair.replace_unit(pair.label("u", unit_count), pair.label("m", model_count))
+      14..=15 => pair.replace_lit_unit()
       16..=17 => pair.swap_ports()
       else => pair.join()
     }

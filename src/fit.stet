@@ -3,18 +3,10 @@ import json { Json }
 import ./effects { Effect }
 import ./equipment { Model }
 import ./fields { Label, Loss }
+import ./renaming { Renames }
 import ./soundness { carries, is_sound }
 import ./state { End }
 import ./wiring
-
-// What the new model calls each of the current one's ports. A port that's left out keeps its name.
-pub data Renames { ports: Map<Label, Label> }
-
-pub fn Renames.of(self, port: Label) -> Label {
-  claim result == if @ports.has(port) { @ports[port] } else { port }
-
-  @ports.get(port) else port
-}
 
 // These name ports as the current model does.
 pub type Problem =

@@ -5,9 +5,8 @@ import server/http { Request, Response }
 import server/verbs { Verbs }
 import ./access { Technician }
 import ./fields { Label }
-import ./fit { Renames }
 import ./refusals
-import ./replacements
+import ./renaming { Renames, rerouted }
 import ./state { database, State, Strand }
 import ./true_port_swap { PortSwap }
 import ./units
@@ -52,7 +51,7 @@ pub fn swap_ports(edit state: State, unit: Label, one: Label, other: Label) {
 // Returns the strand that's in the port, as it will be after the swap, or none if the port is free.
 fn moved_out_of(state: State, unit: Label, port: Label, renames: Renames) -> (Label, Strand)? {
   (id, strand) = try state.strand_in(unit, port)
-  moved = replacements.rerouted(strand, unit, renames)
+  moved = rerouted(strand, unit, renames)
   if not state.fits(moved.a) { fail refusals.wrong_connector(moved.a) }
   if not state.fits(moved.b) { fail refusals.wrong_connector(moved.b) }
   (id, moved)

@@ -6,12 +6,13 @@ import server/verbs { Verbs }
 import ./access { Technician }
 import ./effects
 import ./fields { Label }
-import ./fit { Harmed, Problem, Renames, Verdict }
+import ./fit { Harmed, Problem, Verdict }
 import ./light_paths { has_light }
 import ./refusals
-import ./state { database, End, State, Strand }
+import ./renaming { Renames, rerouted }
+import ./state { database, End, State }
 import ./true_effects
-import ./true_replacement { Swap }
+import ./true_replacement { Replacement }
 import ./true_verdict { is_plugged }
 import ./validity
 import ./wiring
@@ -33,7 +34,7 @@ pub fn assess(
 
   claim if succeeds and validity.is_valid(state) {
     if true_verdict.could_replace(state, unit, model, renames) {
-      true_effects.lists_all(state, swapped(state, unit, model, renames), unit, result.households)
+      true_effects.lists_all(state, replaced(state, unit, model, renames), unit, result.households)
     } else {
       result.households.is_empty()
     }
@@ -42,9 +43,13 @@ pub fn assess(
   var verdict = assess_wiring(state, unit, model, renames)
   if not verdict.fits { return verdict }
 
-  after = swapped(state, unit, model, renames)
+  after = replaced(state, unit, model, renames)
   prove if validity.is_valid(state) { validity.is_valid(after) } by {
-    true_replacement.stays_valid(state, Swap { unit, model, renames, paths: verdict.paths }, after)
+    true_replacement.stays_valid(
+      state,
+      Replacement { unit, model, renames, paths: verdict.paths },
+      after,
+    )
   }
 
   verdict.households = effects.around(state, after, unit)
@@ -118,12 +123,12 @@ pub fn replace_unit(
   }
 
   claim if succeeds {
-    Swap { unit, model, renames, paths: result.paths }.has_outcome(old state, state)
+    Replacement { unit, model, renames, paths: result.paths }.has_outcome(old state, state)
   }
 
   // It does and reports just what the check tried out.
   claim if succeeds {
-    identical(state, swapped(old state, unit, model, renames))
+    identical(state, replaced(old state, unit, model, renames))
       and result == assess(old state, unit, model, renames, may_harm)
   }
 
@@ -151,26 +156,26 @@ pub fn replace_unit(
     }
   }
 
-  swap_in(edit state, unit, model, renames)
+  change_model(edit state, unit, model, renames)
 
-  spec swap = Swap { unit, model, renames, paths: verdict.paths }
+  spec change = Replacement { unit, model, renames, paths: verdict.paths }
   prove every id: Label {
     if validity.is_valid(old state) and has_light(old state, id) { has_light(state, id) }
   } by {
-    true_replacement.keeps_light(old state, swap, state, id)
+    true_replacement.keeps_light(old state, change, state, id)
   }
 
   verdict
 }
 
 // The network as it would be. A copy shares the rows that it doesn't change, so this is cheap.
-pub fn swapped(state: State, unit: Label, model: Label, renames: Renames) -> State {
+pub fn replaced(state: State, unit: Label, model: Label, renames: Renames) -> State {
   var after = copy state
-  swap_in(edit after, unit, model, renames)
+  change_model(edit after, unit, model, renames)
   after
 }
 
-fn swap_in(edit state: State, unit: Label, model: Label, renames: Renames) {
+fn change_model(edit state: State, unit: Label, model: Label, renames: Renames) {
   move_strands(edit state, unit, renames)
   _ = state.units.update(unit, row => { row.model = model })
 }
@@ -195,14 +200,6 @@ fn move_strands(edit state: State, unit: Label, renames: Renames) {
 
     _ = state.strands.update(id, strand => { strand = rerouted(strand, unit, renames) })
   }
-}
-
-pub fn rerouted(strand: Strand, unit: Label, renames: Renames) -> Strand {
-  Strand { ..strand, a: moved(strand.a, unit, renames), b: moved(strand.b, unit, renames) }
-}
-
-fn moved(end: End, unit: Label, renames: Renames) -> End {
-  if end.unit == unit { End { ..end, port: renames.of(end.port) } } else { end }
 }
 
 pub fn add_routes(edit router: http.Router<Text>) {

@@ -8,7 +8,7 @@ import ./light_paths { Chain, has_light, lights_unit }
 import ./replacements
 import ./state { State }
 import ./true_level { receives }
-import ./true_replacement { Swap }
+import ./true_replacement { Replacement }
 import ./true_trace { is_along_strand, is_inside_unit }
 import ./validity { is_valid }
 
@@ -65,11 +65,13 @@ spec fn foretells(listed: [Effect], id: Label, today: Trace, then: Trace) -> Boo
 
 // A check foretells every household's trace, even if it finds some harmed. And unless harm is
 // allowed, one that fits puts no lit household over budget, or further over.
-pub proof fn traces_agree(state: State, swap: Swap, may_harm: Bool, id: Label) {
-  require is_valid(state) and swap.fits(state)
+pub proof fn traces_agree(state: State, change: Replacement, may_harm: Bool, id: Label) {
+  require is_valid(state) and change.fits(state)
   claim if state.households.row(id) is some(household) {
-    if replacements.assess(state, swap.unit, swap.model, swap.renames, may_harm) returns verdict
-        and replacements.swapped(state, swap.unit, swap.model, swap.renames) returns after
+    if replacements.assess(
+      state, change.unit, change.model, change.renames, may_harm,
+    ) returns verdict
+        and replacements.replaced(state, change.unit, change.model, change.renames) returns after
         and light.trace_household(state, household) returns today
         and light.trace_household(after, household) returns then {
       foretells(verdict.households, id, today, then)
@@ -83,52 +85,58 @@ pub proof fn traces_agree(state: State, swap: Swap, may_harm: Bool, id: Label) {
 
   if state.households.row(id) is some(household) {
     prove every after: State {
-      if swap.has_outcome(state, after) { is_valid(after) }
+      if change.has_outcome(state, after) { is_valid(after) }
     } by {
-      true_replacement.stays_valid(state, swap, after)
+      true_replacement.stays_valid(state, change, after)
     }
 
     prove every after: State, loss: Int?, margin: Int? {
-      if swap.has_outcome(state, after)
-          and not meets(after, household.unit, swap.unit)
+      if change.has_outcome(state, after)
+          and not meets(after, household.unit, change.unit)
           and receives(after, household.unit, loss, margin) {
         receives(state, household.unit, loss, margin)
       }
     } by {
-      is_untouched(state, swap, after, household.unit, loss, margin)
+      is_untouched(state, change, after, household.unit, loss, margin)
     }
   }
 }
 
 proof fn is_untouched(
   state: State,
-  swap: Swap,
+  change: Replacement,
   after: State,
   terminal: Label,
   loss: Int?,
   margin: Int?,
 ) {
-  require swap.fits(state) and swap.has_outcome(state, after)
-  require not meets(after, terminal, swap.unit) and receives(after, terminal, loss, margin)
+  require change.fits(state) and change.has_outcome(state, after)
+  require not meets(after, terminal, change.unit) and receives(after, terminal, loss, margin)
   claim receives(state, terminal, loss, margin)
 
-  if has_light(state, terminal) { true_replacement.keeps_light(state, swap, after, terminal) }
+  if has_light(state, terminal) { true_replacement.keeps_light(state, change, after, terminal) }
   prove every chain: Chain {
     if lights_unit(after, terminal, chain.steps) {
       lights_unit(state, terminal, chain.steps)
-        and chain.steps[0].to.unit != swap.unit
-        and chain.steps[chain.steps.size - 1].from.unit != swap.unit
+        and chain.steps[0].to.unit != change.unit
+        and chain.steps[chain.steps.size - 1].from.unit != change.unit
     }
   } by {
-    path_was_there(state, swap, after, terminal, chain.steps)
+    path_was_there(state, change, after, terminal, chain.steps)
   }
 }
 
-proof fn path_was_there(state: State, swap: Swap, after: State, terminal: Label, steps: [Step]) {
-  require swap.has_outcome(state, after) and lights_unit(after, terminal, steps)
-  require every step in steps { not is_strand_of(step, swap.unit) }
+proof fn path_was_there(
+  state: State,
+  change: Replacement,
+  after: State,
+  terminal: Label,
+  steps: [Step],
+) {
+  require change.has_outcome(state, after) and lights_unit(after, terminal, steps)
+  require every step in steps { not is_strand_of(step, change.unit) }
   claim lights_unit(state, terminal, steps)
-  claim steps[0].to.unit != swap.unit and steps[steps.size - 1].from.unit != swap.unit
+  claim steps[0].to.unit != change.unit and steps[steps.size - 1].from.unit != change.unit
 
   prove every i in 0..steps.size {
     if i % 2 == 0 { is_along_strand(state, steps[i]) }

@@ -1,8 +1,9 @@
 // What a replacement does to the stored rows, and why one that fits leaves nobody in the dark.
 import ./fields { Label, Loss }
-import ./fit { KeptPath, Renames }
+import ./fit { KeptPath }
 import ./light { Place, Step }
 import ./light_paths { Chain, has_light, lights_unit }
+import ./renaming { Renames }
 import ./replacements
 import ./soundness { carries }
 import ./state { End, State, Strand, Unit }
@@ -12,25 +13,25 @@ import ./validity { is_valid, model_of }
 import ./wiring
 
 // A replacement, with the paths that its check reported.
-pub spec data Swap { unit: Label, model: Label, renames: Renames, paths: List<KeptPath> }
+pub spec data Replacement { unit: Label, model: Label, renames: Renames, paths: List<KeptPath> }
 
-pub spec fn Swap.fits(self, state: State) -> Bool {
+pub spec fn Replacement.fits(self, state: State) -> Bool {
   true_verdict.could_replace(state, @unit, @model, @renames)
     and true_verdict.lists_kept_paths(state, @unit, @model, @renames, @paths)
 }
 
-spec fn Swap.port(self, unit: Label, port: Label) -> Label {
+spec fn Replacement.port(self, unit: Label, port: Label) -> Label {
   if unit == @unit { @renames.of(port) } else { port }
 }
 
-spec fn Swap.end(self, end: End) -> End { End { ..end, port: @port(end.unit, end.port) } }
+spec fn Replacement.end(self, end: End) -> End { End { ..end, port: @port(end.unit, end.port) } }
 
-spec fn Swap.place(self, place: Place) -> Place {
+spec fn Replacement.place(self, place: Place) -> Place {
   Place { ..place, port: @port(place.unit, place.port) }
 }
 
 // The step's loss afterward, going by the report.
-spec fn Swap.loss(self, step: Step) -> Loss {
+spec fn Replacement.loss(self, step: Step) -> Loss {
   if step.strand is none
       and step.to.unit == @unit
       and @paths.first_where(path => path.from == step.from.port and path.to == step.to.port)
@@ -41,12 +42,12 @@ spec fn Swap.loss(self, step: Step) -> Loss {
   }
 }
 
-spec fn Swap.step(self, step: Step) -> Step {
+spec fn Replacement.step(self, step: Step) -> Step {
   Step { ..step, from: @place(step.from), to: @place(step.to), loss_cdb: @loss(step) }
 }
 
 // In `after`, the unit has the new model, and its strands are in the renamed ports. That's all.
-pub spec fn Swap.has_outcome(self, state: State, after: State) -> Bool {
+pub spec fn Replacement.has_outcome(self, state: State, after: State) -> Bool {
   identical(after, State { ..state, units: after.units, strands: after.strands })
     and (every id: Label {
       after.units.row(id) == state.units.row(id)
@@ -60,63 +61,71 @@ pub spec fn Swap.has_outcome(self, state: State, after: State) -> Bool {
 
 // A household that traces as lit today still does after a replacement that's said to fit. Its light
 // takes the same way, and its loss changes just as the check reported.
-pub proof fn leaves_nobody_dark(state: State, swap: Swap, after: State, id: Label, may_harm: Bool) {
-  require is_valid(state) and swap.has_outcome(state, after)
+pub proof fn leaves_nobody_dark(
+  state: State,
+  change: Replacement,
+  after: State,
+  id: Label,
+  may_harm: Bool,
+) {
+  require is_valid(state) and change.has_outcome(state, after)
   claim if state.households.row(id) is some(household) {
-    if replacements.assess(state, swap.unit, swap.model, swap.renames, may_harm) returns verdict
+    if replacements.assess(
+      state, change.unit, change.model, change.renames, may_harm,
+    ) returns verdict
         and light.trace_household(state, household) returns today
         and light.trace_household(after, household) returns then {
-      if verdict.fits and verdict.paths == swap.paths and today.status is :lit {
+      if verdict.fits and verdict.paths == change.paths and today.status is :lit {
         then.status is :lit
-          and then.steps == today.steps.map(step => swap.step(step))
+          and then.steps == today.steps.map(step => change.step(step))
           and then.loss_cdb is some(loss)
-          and loss == today.steps.sum(step => swap.loss(step))
+          and loss == today.steps.sum(step => change.loss(step))
       }
     }
   }
 
-  if swap.fits(state) and state.households.row(id) is some(household) {
-    stays_valid(state, swap, after)
+  if change.fits(state) and state.households.row(id) is some(household) {
+    stays_valid(state, change, after)
     prove every chain: Chain {
       if lights_unit(state, household.unit, chain.steps) {
         lights_unit(
           after,
           household.unit,
-          Chain { steps: chain.steps.map(step => swap.step(step)) }.steps,
+          Chain { steps: chain.steps.map(step => change.step(step)) }.steps,
         )
       }
     } by {
-      path_is_kept(state, swap, after, household.unit, chain.steps)
+      path_is_kept(state, change, after, household.unit, chain.steps)
     }
 
     prove every chain: Chain, other: Chain {
-      if other.steps == chain.steps.map(step => swap.step(step)) {
-        other.steps.sum(step => step.loss_cdb) == chain.steps.sum(step => swap.loss(step))
+      if other.steps == chain.steps.map(step => change.step(step)) {
+        other.steps.sum(step => step.loss_cdb) == chain.steps.sum(step => change.loss(step))
       }
     } by {
-      losses_add_up(swap, chain.steps, other.steps)
+      losses_add_up(change, chain.steps, other.steps)
     }
   }
 }
 
-proof fn losses_add_up(swap: Swap, steps: [Step], moved: [Step]) {
-  require moved == steps.map(step => swap.step(step))
-  claim moved.sum(step => step.loss_cdb) == steps.sum(step => swap.loss(step))
+proof fn losses_add_up(change: Replacement, steps: [Step], moved: [Step]) {
+  require moved == steps.map(step => change.step(step))
+  claim moved.sum(step => step.loss_cdb) == steps.sum(step => change.loss(step))
 }
 
-pub proof fn keeps_light(state: State, swap: Swap, after: State, unit: Label) {
-  require swap.fits(state) and swap.has_outcome(state, after) and has_light(state, unit)
+pub proof fn keeps_light(state: State, change: Replacement, after: State, unit: Label) {
+  require change.fits(state) and change.has_outcome(state, after) and has_light(state, unit)
   claim has_light(after, unit)
 
   prove every chain: Chain {
     if lights_unit(state, unit, chain.steps) { has_light(after, unit) }
   } by {
-    path_is_kept(state, swap, after, unit, chain.steps)
+    path_is_kept(state, change, after, unit, chain.steps)
   }
 }
 
-pub proof fn stays_valid(state: State, swap: Swap, after: State) {
-  require is_valid(state) and swap.fits(state) and swap.has_outcome(state, after)
+pub proof fn stays_valid(state: State, change: Replacement, after: State) {
+  require is_valid(state) and change.fits(state) and change.has_outcome(state, after)
   claim is_valid(after)
 
   prove every id: Label {
@@ -129,9 +138,9 @@ pub proof fn stays_valid(state: State, swap: Swap, after: State) {
   prove wiring.no_port_is_shared(after)
 }
 
-proof fn strand_is_kept(state: State, swap: Swap, after: State, step: Step) {
-  require swap.has_outcome(state, after) and is_along_strand(state, step)
-  claim is_along_strand(after, swap.step(step))
+proof fn strand_is_kept(state: State, change: Replacement, after: State, step: Step) {
+  require change.has_outcome(state, after) and is_along_strand(state, step)
+  claim is_along_strand(after, change.step(step))
   claim is_in_use(state, step.from.unit, step.from.port)
     and is_in_use(state, step.to.unit, step.to.port)
 
@@ -140,43 +149,45 @@ proof fn strand_is_kept(state: State, swap: Swap, after: State, step: Step) {
   }
 }
 
-proof fn inner_path_is_kept(state: State, swap: Swap, after: State, step: Step) {
-  require swap.fits(state) and swap.has_outcome(state, after) and is_inside_unit(state, step)
+proof fn inner_path_is_kept(state: State, change: Replacement, after: State, step: Step) {
+  require change.fits(state) and change.has_outcome(state, after) and is_inside_unit(state, step)
   require is_in_use(state, step.from.unit, step.from.port)
     and is_in_use(state, step.to.unit, step.to.port)
-  claim is_inside_unit(after, swap.step(step))
+  claim is_inside_unit(after, change.step(step))
 
-  if step.to.unit == swap.unit
-      and model_of(state, swap.unit) is some(current)
-      and state.models.row(swap.model) is some(new) {
+  if step.to.unit == change.unit
+      and model_of(state, change.unit) is some(current)
+      and state.models.row(change.model) is some(new) {
     (from, to) = (step.from.port, step.to.port)
     prove carries(current, from, to, step.loss_cdb)
     prove every new_loss_cdb: Loss {
-      if carries(new, swap.renames.of(from), swap.renames.of(to), new_loss_cdb) {
-        swap.paths.has(KeptPath { from, to, loss_cdb: step.loss_cdb, new_loss_cdb })
+      if carries(new, change.renames.of(from), change.renames.of(to), new_loss_cdb) {
+        change.paths.has(KeptPath { from, to, loss_cdb: step.loss_cdb, new_loss_cdb })
       }
     }
 
-    prove carries(new, swap.renames.of(from), swap.renames.of(to), swap.loss(step))
+    prove carries(new, change.renames.of(from), change.renames.of(to), change.loss(step))
   }
 }
 
-proof fn path_is_kept(state: State, swap: Swap, after: State, unit: Label, steps: [Step]) {
-  require swap.fits(state) and swap.has_outcome(state, after) and lights_unit(state, unit, steps)
-  claim lights_unit(after, unit, steps.map(step => swap.step(step)))
+proof fn path_is_kept(state: State, change: Replacement, after: State, unit: Label, steps: [Step]) {
+  require change.fits(state)
+    and change.has_outcome(state, after)
+    and lights_unit(state, unit, steps)
+  claim lights_unit(after, unit, steps.map(step => change.step(step)))
 
   prove every i in 0..steps.size {
-    if i % 2 == 0 { is_along_strand(after, swap.step(steps[i])) }
+    if i % 2 == 0 { is_along_strand(after, change.step(steps[i])) }
   } by {
-    strand_is_kept(state, swap, after, steps[i])
+    strand_is_kept(state, change, after, steps[i])
   }
 
   // An inner path lies between two strands, so both of its ports are in use.
   prove every i in 0..steps.size {
-    if i % 2 == 1 { is_inside_unit(after, swap.step(steps[i])) }
+    if i % 2 == 1 { is_inside_unit(after, change.step(steps[i])) }
   } by {
-    strand_is_kept(state, swap, after, steps[i - 1])
-    strand_is_kept(state, swap, after, steps[i + 1])
-    inner_path_is_kept(state, swap, after, steps[i])
+    strand_is_kept(state, change, after, steps[i - 1])
+    strand_is_kept(state, change, after, steps[i + 1])
+    inner_path_is_kept(state, change, after, steps[i])
   }
 }

@@ -1,7 +1,8 @@
 // What makes a replacement check's verdict true, in terms of the stored rows alone.
 import ./equipment { Model }
 import ./fields { Label, Loss }
-import ./fit { KeptPath, Renames }
+import ./fit { KeptPath }
+import ./renaming { Renames }
 import ./soundness { carries }
 import ./state { End, State }
 import ./validity { model_of }

@@ -135,9 +135,9 @@ fn check_budgets(api: web.Client) {
   if verdict.at("problems").items().count() != crowd / 5 { panic("the check's problems are wrong") }
 
   body = `{"model":"weak"}`
-  swap = web.Request { method: "POST", headers: [("idempotency-key", "swap")], body: :json(body) }
-  made = api.request("/units/olt-4/replacement?allow_over_budget=true", swap)
-  retried = api.request("/units/olt-4/replacement?allow_over_budget=true", swap)
+  call = web.Request { method: "POST", headers: [("idempotency-key", "weak")], body: :json(body) }
+  made = api.request("/units/olt-4/replacement?allow_over_budget=true", call)
+  retried = api.request("/units/olt-4/replacement?allow_over_budget=true", call)
   if retried.body != made.body { panic("a retry got another reply") }
   if json.parse(made.body).at("households").items().count() != crowd / 5 {
     panic("the replacement's list is wrong")
