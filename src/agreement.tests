@@ -7,7 +7,7 @@ import ./equipment { Flaw, InnerPath, Model, Port, Role }
 import ./fields { Budget, Label }
 import ./free_ports
 import ./households
-import ./light
+import ./levels
 import ./models
 import ./plain { Arc, Design, Fiber, Network, Shift, Tip }
 import ./port_swaps
@@ -15,6 +15,7 @@ import ./renaming { Renames }
 import ./replacements
 import ./state { End, Household, State, Strand, Unit }
 import ./strands
+import ./traces
 import ./units
 
 // There are few of each, so that the work often collides.
@@ -364,15 +365,15 @@ fn Pair.compare_records(self) {
 
 fn Pair.compare_traces(edit self) {
   lit = @network.lit_homes()
-  var known = light.Known()
+  var known = levels.Known()
   for (id, household) in @state.households.all().to_list() {
-    found = light.trace_household(@state, household)
+    found = traces.trace_household(@state, household)
     glow = lit.get(id)
     expect found.loss_cdb == glow?.loss and (found.status is :lit) == lit.has(id)
     expect found.budget_cdb == glow?.budget() and found.margin_cdb == glow?.margin()
     if found.status is :lit { @longest = max(@longest, found.steps.size) }
 
-    level = light.level_at(@state, household, edit known)
+    level = levels.level_at(@state, household, edit known)
     expect level?.loss_cdb == glow?.loss and level?.margin() == glow?.margin()
   }
 }

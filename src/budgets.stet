@@ -15,3 +15,8 @@ pub fn Level.received(self, own: Budget?) -> Level {
 
 // The same light, once it has lost this much more.
 pub fn Level.dimmed(self, loss: Int) -> Level { Level { ..self, loss_cdb: @loss_cdb + loss } }
+
+// The same light nearer its source, where it has yet to lose this much.
+pub fn Level.before_losing(self, loss: Int) -> Level {
+  Level { ..self, loss_cdb: @loss_cdb - loss }
+}

@@ -6,8 +6,8 @@ import server/verbs { Verbs }
 import ./access { Technician }
 import ./fields { Label }
 import ./households
-import ./light
 import ./refusals
+import ./spread
 import ./state { database, State }
 import ./true_cut
 import ./validity
@@ -27,7 +27,7 @@ pub fn affected(state: State, cut: Cut) -> List<Label> {
   }
 
   ids = severed(state, cut)
-  light.households_behind(state, ids)
+  spread.households_behind(state, ids)
 }
 
 fn severed(state: State, cut: Cut) -> List<Label> {

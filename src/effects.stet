@@ -1,11 +1,13 @@
 // What replacing a unit does to the households whose light meets it.
 import json { Json }
 import ./fields { Label }
-import ./light { Known, Place }
+import ./levels { Known }
+import ./light { Place }
 import ./light_paths { brings_light, Chain }
 import ./spread
 import ./state { State }
 import ./true_effects
+import ./true_spread
 import ./upstream
 import ./validity { is_valid }
 
@@ -45,8 +47,9 @@ pub fn around(today: State, after: State, unit: Label) -> List<Effect> {
     }
 
     household = after.households.get(id) else panic("it has just been found")
-    level = light.level_at(today, household, edit known_today)
-    new_level = light.level_at(after, household, edit known_after) else panic("light has led to it")
+    level = levels.level_at(today, household, edit known_today)
+    new_level =
+      levels.level_at(after, household, edit known_after) else panic("light has led to it")
     found.push(Effect {
       household: id,
       loss_cdb: level?.loss_cdb,
@@ -72,10 +75,10 @@ fn households_meeting(state: State, unit: Label) -> List<Label> {
   prove every place: Place, chain: Chain {
     if brings_light(state, place, chain.steps) {
       every step in chain.steps {
-        spread.is_along_any(step, strands) == true_effects.is_strand_of(step, unit)
+        true_spread.is_along_any(step, strands) == true_effects.is_strand_of(step, unit)
       }
     }
   }
 
-  light.households_behind(state, strands)
+  spread.households_behind(state, strands)
 }

@@ -6,7 +6,8 @@ import server/verbs { Verbs }
 import ./access { Technician }
 import ./equipment { Connectors }
 import ./fields { Label }
-import ./light { Known, Place }
+import ./levels { Known }
+import ./light { Place }
 import ./state { database, State }
 import ./true_drop
 import ./true_trace
@@ -49,7 +50,7 @@ pub fn of_unit(state: State, unit: Label) -> List<FreePort> {
       }
     }
 
-    level = light.level_out_of(state, Place { unit, port }, edit known)
+    level = levels.level_out_of(state, Place { unit, port }, edit known)
     ports.push(FreePort {
       port,
       accepts: model.ports[port].accepts,

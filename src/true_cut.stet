@@ -4,6 +4,7 @@ import ./fields { Label }
 import ./light { Step }
 import ./light_paths { Chain, has_light, lights_unit }
 import ./state { State }
+import ./traces
 import ./validity { is_terminal, is_valid }
 
 pub spec fn names_are_known(state: State, cut: Cut) -> Bool {
@@ -41,8 +42,8 @@ pub proof fn lists_who_goes_dark(state: State, cut: Cut, after: State, id: Label
   require is_valid(state) and is_outcome(state, cut, after)
   claim if state.households.row(id) is some(household) {
     if cuts.affected(state, cut) returns listed
-        and light.trace_household(state, household) returns today
-        and light.trace_household(after, household) returns then {
+        and traces.trace_household(state, household) returns today
+        and traces.trace_household(after, household) returns then {
       listed.has(id) == (today.status is :lit and then.status is not :lit)
     }
   }

@@ -5,6 +5,7 @@ import ./free_ports
 import ./light { Place, Step }
 import ./light_paths { brings_light, Chain, is_lit, is_source, lights_unit }
 import ./state { Household, State }
+import ./traces
 import ./true_level { loss_along, reaches }
 import ./true_trace { budget_at, is_along_strand, is_inside_unit, is_margin }
 import ./validity { is_valid }
@@ -48,7 +49,7 @@ pub proof fn drop_adds_its_loss(state: State, after: State, drop: Step, househol
   require is_valid(state) and is_valid(after) and has_grown(state, after)
   require is_along_strand(after, drop) and drop.to.unit == household.unit
   claim if free_ports.of_unit(state, drop.from.unit) returns ports
-      and light.trace_household(after, household) returns then {
+      and traces.trace_household(after, household) returns then {
     every free in ports {
       if free.port == drop.from.port and free.loss_cdb is some(shown) {
         then.loss_cdb is some(loss) and loss == shown + drop.loss_cdb

@@ -2,14 +2,14 @@
 // the traces then agree with it.
 import ./effects { Effect }
 import ./fields { Label }
-import ./fit { Verdict }
-import ./light { Step, Trace }
+import ./light { Step }
 import ./light_paths { Chain, has_light, lights_unit }
 import ./replacements
 import ./state { State }
+import ./traces { Trace }
 import ./true_level { receives }
 import ./true_replacement { Replacement }
-import ./true_trace { is_along_strand, is_inside_unit }
+import ./true_trace { is_along_strand }
 import ./validity { is_valid }
 
 pub spec fn is_strand_of(step: Step, unit: Label) -> Bool {
@@ -72,8 +72,8 @@ pub proof fn traces_agree(state: State, change: Replacement, may_harm: Bool, id:
       state, change.unit, change.model, change.renames, may_harm,
     ) returns verdict
         and replacements.replaced(state, change.unit, change.model, change.renames) returns after
-        and light.trace_household(state, household) returns today
-        and light.trace_household(after, household) returns then {
+        and traces.trace_household(state, household) returns today
+        and traces.trace_household(after, household) returns then {
       foretells(verdict.households, id, today, then)
         and if verdict.fits and not may_harm and today.status is :lit {
           excess(then.margin_cdb) <= excess(today.margin_cdb)

@@ -1,7 +1,7 @@
 // What makes a port's loss and budget true, in terms of the stored rows alone.
 import ./budgets { Level }
 import ./fields { Budget, Label }
-import ./light { Place, Step, Trace }
+import ./light { Place, Step }
 import ./light_paths { brings_light, Chain, has_light, is_lit, lights_unit }
 import ./state { State }
 import ./true_trace { budget_at, budget_between }

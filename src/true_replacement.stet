@@ -7,6 +7,7 @@ import ./renaming { Renames }
 import ./replacements
 import ./soundness { carries }
 import ./state { End, State, Strand, Unit }
+import ./traces
 import ./true_trace { is_along_strand, is_inside_unit }
 import ./true_verdict { is_in_use, is_plugged }
 import ./validity { is_valid, model_of }
@@ -73,8 +74,8 @@ pub proof fn leaves_nobody_dark(
     if replacements.assess(
       state, change.unit, change.model, change.renames, may_harm,
     ) returns verdict
-        and light.trace_household(state, household) returns today
-        and light.trace_household(after, household) returns then {
+        and traces.trace_household(state, household) returns today
+        and traces.trace_household(after, household) returns then {
       if verdict.fits and verdict.paths == change.paths and today.status is :lit {
         then.status is :lit
           and then.steps == today.steps.map(step => change.step(step))

@@ -1,11 +1,13 @@
 // Why a walk back from a port can stop as soon as it reaches one whose answer is known.
 import ./budgets { Level }
 import ./fields { Budget }
-import ./light { Known, Place, Step, Trace }
+import ./levels { Known }
+import ./light { Place, Step }
 import ./light_paths { brings_light, Chain, is_lit }
-import ./spread { feeds, is_hop }
 import ./state { State }
+import ./traces { Trace }
 import ./true_level { enters, loss_along, reaches }
+import ./true_spread { feeds, is_hop }
 import ./true_trace
 import ./validity { is_valid }
 
