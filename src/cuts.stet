@@ -7,10 +7,10 @@ import ./access { Technician }
 import ./fields { Label }
 import ./households
 import ./refusals
+import ./specs/true_cut
+import ./specs/validity
 import ./spread
 import ./state { database, State }
-import ./true_cut
-import ./validity
 
 // A cable holds many strands, and a fallen pole takes units with it, so a cut can name several.
 pub data Cut is Json { strands: List<Label> = [], units: List<Label> = [] }

@@ -3,13 +3,13 @@ import json { Json }
 import ./fields { Label }
 import ./levels { Known }
 import ./light { Place }
-import ./light_paths { brings_light, Chain }
+import ./specs/light_paths { brings_light, Chain }
+import ./specs/true_effects
+import ./specs/true_spread
+import ./specs/upstream
+import ./specs/validity { is_valid }
 import ./spread
 import ./state { State }
-import ./true_effects
-import ./true_spread
-import ./upstream
-import ./validity { is_valid }
 
 // A household that's dark today has no `loss_cdb`.
 pub data Effect {

@@ -1,7 +1,7 @@
 // A model of equipment: what it does with light, its ports, and the paths inside it.
 import json { Json }
 import ./fields { Budget, Label, Loss, Remark }
-import ./soundness
+import ./specs/soundness
 
 // A source sends light out of every port, a passive model passes it on, and a terminal is where it
 // reaches a household.

@@ -4,9 +4,9 @@ import ./effects { Effect }
 import ./equipment { Model }
 import ./fields { Label, Loss }
 import ./renaming { Renames }
-import ./soundness { carries, is_sound }
+import ./specs/soundness { carries, is_sound }
+import ./specs/wiring
 import ./state { End }
-import ./wiring
 
 // These name ports as the current model does.
 pub type Problem =

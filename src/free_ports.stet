@@ -8,11 +8,11 @@ import ./equipment { Connectors }
 import ./fields { Label }
 import ./levels { Known }
 import ./light { Place }
+import ./specs/true_drop
+import ./specs/true_trace
+import ./specs/upstream
+import ./specs/validity { is_valid, model_of }
 import ./state { database, State }
-import ./true_drop
-import ./true_trace
-import ./upstream
-import ./validity { is_valid, model_of }
 
 // It has no loss if no light leaves by it. Its margin goes by the source's budget alone.
 pub data FreePort { port: Label, accepts: Connectors, loss_cdb: Int?, margin_cdb: Int? }

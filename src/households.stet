@@ -7,9 +7,9 @@ import ./access { Technician }
 import ./fields { Label, Name, Remark }
 import ./paging { Listing, Wanted }
 import ./refusals
+import ./specs/validity
 import ./state { database, Household, State }
 import ./trail
-import ./validity
 
 pub fn enroll(edit state: State, id: Label, take household: Household) {
   claim succeeds

@@ -5,13 +5,13 @@
 // This keeps only the totals, so it can stop at the first port that an earlier walk went through.
 import ./budgets { Level }
 import ./light { inlet, installed_model, path_into, Place, strand_into }
-import ./light_paths { brings_light, Chain, lights_unit }
+import ./specs/light_paths { brings_light, Chain, lights_unit }
+import ./specs/true_drop
+import ./specs/true_level
+import ./specs/true_spread
+import ./specs/upstream
+import ./specs/validity { is_valid }
 import ./state { Household, State }
-import ./true_drop
-import ./true_level
-import ./true_spread
-import ./upstream
-import ./validity { is_valid }
 
 // The light that enters at each port that has been walked through, or none if it's dark. It's
 // only true of the state that it was filled from.

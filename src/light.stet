@@ -3,8 +3,8 @@
 import json { Json }
 import ./equipment { Model }
 import ./fields { Label, Loss }
+import ./specs/true_trace
 import ./state { End, Household, State }
-import ./true_trace
 
 // A port of an installed unit.
 pub data Place { unit: Label, port: Label }

@@ -7,16 +7,16 @@ import server/verbs { Verbs }
 import ./access { Engineer, Technician }
 import ./equipment { Model, Role }
 import ./fields { Label }
-import ./light_paths { has_light }
 import ./paging { Listing, Wanted }
 import ./paths_in_use
 import ./refusals
-import ./soundness
+import ./specs/light_paths { has_light }
+import ./specs/soundness
+import ./specs/true_edit
+import ./specs/validity
+import ./specs/wiring
 import ./state { database, State }
 import ./trail
-import ./true_edit
-import ./validity
-import ./wiring
 
 spec fn has_units(state: State, id: Label) -> Bool {
   any unit: Label { state.units.row(unit) is some(row) and row.model == id }

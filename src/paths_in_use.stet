@@ -2,10 +2,10 @@
 import ./equipment { Model }
 import ./fields { Label, Loss }
 import ./refusals
-import ./soundness { carries, is_sound }
+import ./specs/soundness { carries, is_sound }
+import ./specs/true_edit
+import ./specs/true_verdict { is_in_use }
 import ./state { State }
-import ./true_edit
-import ./true_verdict { is_in_use }
 
 // Fails if light crosses one of these units in a way that it couldn't under the new description.
 pub fn check_kept(state: State, units: [Label], current: Model, new: Model) {

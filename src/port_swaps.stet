@@ -7,11 +7,11 @@ import ./access { Technician }
 import ./fields { Label }
 import ./refusals
 import ./renaming { Renames, rerouted }
+import ./specs/true_port_swap { PortSwap }
+import ./specs/validity { is_valid }
+import ./specs/wiring
 import ./state { database, State, Strand }
-import ./true_port_swap { PortSwap }
 import ./units
-import ./validity { is_valid }
-import ./wiring
 
 pub fn swap_ports(edit state: State, unit: Label, one: Label, other: Label) {
   spec swap = PortSwap { unit, one, other }

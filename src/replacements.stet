@@ -7,15 +7,15 @@ import ./access { Technician }
 import ./effects
 import ./fields { Label }
 import ./fit { Harmed, Problem, Verdict }
-import ./light_paths { has_light }
 import ./refusals
 import ./renaming { Renames, rerouted }
+import ./specs/light_paths { has_light }
+import ./specs/true_effects
+import ./specs/true_replacement { Replacement }
+import ./specs/true_verdict { is_plugged }
+import ./specs/validity
+import ./specs/wiring
 import ./state { database, End, State }
-import ./true_effects
-import ./true_replacement { Replacement }
-import ./true_verdict { is_plugged }
-import ./validity
-import ./wiring
 
 pub fn assess(
   state: State,

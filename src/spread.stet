@@ -2,12 +2,12 @@
 import ./fields { Label }
 import ./levels { Known, level_into }
 import ./light { installed_model, Place, place_of, Step, strand_into }
-import ./light_paths
+import ./specs/light_paths
+import ./specs/true_spread
+import ./specs/true_trace
+import ./specs/upstream
+import ./specs/validity { is_valid }
 import ./state { State }
-import ./true_spread
-import ./true_trace
-import ./upstream
-import ./validity { is_valid }
 
 // Returns the ids of the households whose light comes along any of these strands, in order. It
 // works forward from the strands, so it doesn't visit the rest of the network.

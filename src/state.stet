@@ -5,9 +5,9 @@ import server/store { Index, InMemory, Table }
 import ./access
 import ./equipment { Model }
 import ./fields { Label, Loss, Name, Remark }
-import ./soundness
-import ./validity
-import ./wiring
+import ./specs/soundness
+import ./specs/validity
+import ./specs/wiring
 
 // An installed piece of equipment.
 pub data Unit { model: Label, location: Remark }

@@ -7,9 +7,9 @@ import ./access { Technician }
 import ./fields { Label, Loss, Remark }
 import ./paging { Listing, Wanted }
 import ./refusals
+import ./specs/wiring
 import ./state { database, End, State, Strand }
 import ./trail
-import ./wiring
 
 pub fn connect(edit state: State, id: Label, take strand: Strand) {
   // A strand is never refused without a reason.

@@ -8,12 +8,12 @@ import ./budgets { Level }
 import ./fields { Budget, Label }
 import ./levels { Known }
 import ./light { inlet, installed_model, path_into, Place, Step, strand_into }
-import ./light_paths { Chain, lights_unit }
 import ./paging { Listing, Wanted }
+import ./specs/light_paths { Chain, lights_unit }
+import ./specs/true_level
+import ./specs/true_trace
+import ./specs/validity { is_valid }
 import ./state { database, Household, State }
-import ./true_level
-import ./true_trace
-import ./validity { is_valid }
 
 // What a trace finds where it ends.
 pub type Status =

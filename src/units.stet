@@ -8,9 +8,9 @@ import ./access { Technician }
 import ./fields { Label, Remark }
 import ./paging { Listing, Wanted }
 import ./refusals
+import ./specs/wiring
 import ./state { database, State, Unit }
 import ./trail
-import ./wiring
 
 pub fn install(edit state: State, id: Label, take unit: Unit) {
   claim succeeds

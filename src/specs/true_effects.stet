@@ -1,12 +1,12 @@
 // What makes a replacement's list of households true, in terms of the stored rows alone, and why
 // the traces then agree with it.
-import ./effects { Effect }
-import ./fields { Label }
-import ./light { Step }
+import ../effects { Effect }
+import ../fields { Label }
+import ../light { Step }
+import ../replacements
+import ../state { State }
+import ../traces { Trace }
 import ./light_paths { Chain, has_light, lights_unit }
-import ./replacements
-import ./state { State }
-import ./traces { Trace }
 import ./true_level { receives }
 import ./true_replacement { Replacement }
 import ./true_trace { is_along_strand }

@@ -1,9 +1,9 @@
 // Why spreading forward from some strands finds just the ports whose light comes along them.
-import ./equipment { InnerPath, Model }
-import ./fields { Label }
-import ./light { Place, Step }
+import ../equipment { InnerPath, Model }
+import ../fields { Label }
+import ../light { Place, Step }
+import ../state { State }
 import ./light_paths { brings_light, Chain }
-import ./state { State }
 import ./true_trace { is_along_strand, is_at, is_inside_unit }
 import ./validity { is_valid, model_of }
 

@@ -1,7 +1,7 @@
 // What's true of every saved model. It's written apart from `Model.flaw`, which checks a request.
-import ./equipment { InnerPath, Model }
-import ./fields { Label, Loss }
-import ./state { State }
+import ../equipment { InnerPath, Model }
+import ../fields { Label, Loss }
+import ../state { State }
 
 pub spec fn names(path: InnerPath, port: Label) -> Bool { path.from == port or path.to == port }
 

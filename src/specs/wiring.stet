@@ -1,8 +1,8 @@
 // What's true of the strands at all times. These are written apart from the code that checks a
 // request, and `State.rules` has every change prove that it keeps them true.
-import ./equipment { Model }
-import ./fields { Label }
-import ./state { End, State, Strand }
+import ../equipment { Model }
+import ../fields { Label }
+import ../state { End, State, Strand }
 
 pub spec fn takes(model: Model, port: Label, connector: Label) -> Bool {
   model.ports.get(port) is some(found) and found.accepts.has(connector)

@@ -1,10 +1,10 @@
 // What a cut does to the stored rows, and why its list is just the households that would go dark.
-import ./cuts { Cut }
-import ./fields { Label }
-import ./light { Step }
+import ../cuts { Cut }
+import ../fields { Label }
+import ../light { Step }
+import ../state { State }
+import ../traces
 import ./light_paths { Chain, has_light, lights_unit }
-import ./state { State }
-import ./traces
 import ./validity { is_terminal, is_valid }
 
 pub spec fn names_are_known(state: State, cut: Cut) -> Bool {

@@ -1,9 +1,9 @@
 // What makes a port's loss and budget true, in terms of the stored rows alone.
-import ./budgets { Level }
-import ./fields { Budget, Label }
-import ./light { Place, Step }
+import ../budgets { Level }
+import ../fields { Budget, Label }
+import ../light { Place, Step }
+import ../state { State }
 import ./light_paths { brings_light, Chain, has_light, is_lit, lights_unit }
-import ./state { State }
 import ./true_trace { budget_at, budget_between }
 
 pub spec fn loss_along(steps: [Step]) -> Int { steps.sum(step => step.loss_cdb) }

@@ -1,9 +1,9 @@
 // What makes a trace true, in terms of the stored rows alone.
-import ./equipment { Model }
-import ./fields { Budget, Label }
-import ./light { Place, Step }
-import ./state { End, State }
-import ./traces { Trace }
+import ../equipment { Model }
+import ../fields { Budget, Label }
+import ../light { Place, Step }
+import ../state { End, State }
+import ../traces { Trace }
 
 spec fn model_at(state: State, place: Place) -> Frozen<Model>? {
   if state.units.row(place.unit) is some(unit) { state.models.row(unit.model) } else { none }

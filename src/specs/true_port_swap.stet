@@ -1,6 +1,6 @@
 // When two ports may be swapped and what that does, in terms of the stored rows alone.
-import ./fields { Label }
-import ./state { End, State, Strand }
+import ../fields { Label }
+import ../state { End, State, Strand }
 import ./validity { model_of }
 import ./wiring
 

@@ -1,10 +1,10 @@
 // What makes a replacement check's verdict true, in terms of the stored rows alone.
-import ./equipment { Model }
-import ./fields { Label, Loss }
-import ./fit { KeptPath }
-import ./renaming { Renames }
+import ../equipment { Model }
+import ../fields { Label, Loss }
+import ../fit { KeptPath }
+import ../renaming { Renames }
+import ../state { End, State }
 import ./soundness { carries }
-import ./state { End, State }
 import ./validity { model_of }
 import ./wiring
 

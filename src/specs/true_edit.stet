@@ -1,11 +1,11 @@
 // What an edit of a model has to keep, in terms of the stored rows alone, and why one that keeps
 // it leaves nobody in the dark.
-import ./equipment { Model }
-import ./fields { Label, Loss }
-import ./light { Step }
+import ../equipment { Model }
+import ../fields { Label, Loss }
+import ../light { Step }
+import ../state { State }
 import ./light_paths { Chain, has_light, lights_unit }
 import ./soundness { carries }
-import ./state { State }
 import ./true_trace { is_along_strand, is_inside_unit }
 import ./true_verdict { is_in_use, is_plugged }
 import ./validity { model_of }

@@ -1,9 +1,9 @@
 // All that's true of the stored rows between changes. A new server starts out so, and `State.rules`
 // has every change prove that it stays so.
-import ./equipment { Model }
-import ./fields { Label }
+import ../equipment { Model }
+import ../fields { Label }
+import ../state { State }
 import ./soundness
-import ./state { State }
 import ./wiring
 
 pub spec fn model_of(state: State, unit: Label) -> Frozen<Model>? {

@@ -1,13 +1,13 @@
 // What a replacement does to the stored rows, and why one that fits leaves nobody in the dark.
-import ./fields { Label, Loss }
-import ./fit { KeptPath }
-import ./light { Place, Step }
+import ../fields { Label, Loss }
+import ../fit { KeptPath }
+import ../light { Place, Step }
+import ../renaming { Renames }
+import ../replacements
+import ../state { End, State, Strand, Unit }
+import ../traces
 import ./light_paths { Chain, has_light, lights_unit }
-import ./renaming { Renames }
-import ./replacements
 import ./soundness { carries }
-import ./state { End, State, Strand, Unit }
-import ./traces
 import ./true_trace { is_along_strand, is_inside_unit }
 import ./true_verdict { is_in_use, is_plugged }
 import ./validity { is_valid, model_of }

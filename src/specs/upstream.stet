@@ -1,11 +1,11 @@
 // Why a walk back from a port can stop as soon as it reaches one whose answer is known.
-import ./budgets { Level }
-import ./fields { Budget }
-import ./levels { Known }
-import ./light { Place, Step }
+import ../budgets { Level }
+import ../fields { Budget }
+import ../levels { Known }
+import ../light { Place, Step }
+import ../state { State }
+import ../traces { Trace }
 import ./light_paths { brings_light, Chain, is_lit }
-import ./state { State }
-import ./traces { Trace }
 import ./true_level { enters, loss_along, reaches }
 import ./true_spread { feeds, is_hop }
 import ./true_trace

@@ -1,11 +1,11 @@
 // What makes a free port's loss true, in terms of the stored rows alone, and why a drop from it
 // then has that loss and its own.
-import ./fields { Budget, Label }
-import ./free_ports
-import ./light { Place, Step }
+import ../fields { Budget, Label }
+import ../free_ports
+import ../light { Place, Step }
+import ../state { Household, State }
+import ../traces
 import ./light_paths { brings_light, Chain, is_lit, is_source, lights_unit }
-import ./state { Household, State }
-import ./traces
 import ./true_level { loss_along, reaches }
 import ./true_trace { budget_at, is_along_strand, is_inside_unit, is_margin }
 import ./validity { is_valid }

@@ -1,9 +1,9 @@
 // Where light reaches, in terms of the stored rows alone. Nothing here says how to find it.
-import ./fields { Label }
-import ./light { Place, Step }
+import ../fields { Label }
+import ../light { Place, Step }
+import ../state { State }
+import ../traces { Trace }
 import ./soundness
-import ./state { State }
-import ./traces { Trace }
 import ./true_trace { is_along_strand, is_inside_unit, leads_back }
 import ./validity { is_valid, model_of }
 
