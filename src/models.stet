@@ -10,6 +10,7 @@ import ./fields { Label }
 import ./paging { Listing, Wanted }
 import ./paths_in_use
 import ./refusals
+import ./specs/in_use { has_units }
 import ./specs/light_paths { has_light }
 import ./specs/soundness
 import ./specs/true_edit
@@ -17,19 +18,6 @@ import ./specs/validity
 import ./specs/wiring
 import ./state { database, State }
 import ./trail
-
-spec fn has_units(state: State, id: Label) -> Bool {
-  any unit: Label { state.units.row(unit) is some(row) and row.model == id }
-}
-
-// Each unit of the model could keep its strands under the new description.
-spec fn keeps_ports_in_use(state: State, id: Label, model: Model) -> Bool {
-  every unit: Label {
-    if state.units.row(unit) is some(row) and row.model == id {
-      wiring.takes_ends_at(state, unit, model)
-    }
-  }
-}
 
 pub fn define(edit state: State, id: Label, take model: Model) {
   claim succeeds == ((old state).models.row(id) is none and soundness.is_sound(old model))
@@ -58,7 +46,7 @@ pub fn revise(edit state: State, id: Label, take model: Model, may_remove_paths:
       == ((old state).models.row(id) is some(was)
         and soundness.is_sound(old model)
         and (was.role == old model.role or not has_units(old state, id))
-        and keeps_ports_in_use(old state, id, old model)
+        and true_edit.keeps_ports_in_use(old state, id, old model)
         and (may_remove_paths or true_edit.keeps_paths_in_use(old state, id, old model)))
   }
 

@@ -1,16 +1,16 @@
 // Keeps an edit of a model from removing an inner path that has a strand in both of its ports.
 import ./equipment { Model }
-import ./fields { Label, Loss }
+import ./fields { Label }
 import ./refusals
-import ./specs/soundness { carries, is_sound }
-import ./specs/true_edit
-import ./specs/true_verdict { is_in_use }
+import ./specs/in_use { is_in_use, keeps_paths }
+import ./specs/soundness { crosses, is_sound }
+import ./specs/true_edit { are_unused, same_names }
 import ./state { State }
 
 // Fails if light crosses one of these units in a way that it couldn't under the new description.
 pub fn check_kept(state: State, units: [Label], current: Model, new: Model) {
   claim if is_sound(current) and is_sound(new) {
-    succeeds == every unit in units { true_edit.keeps_paths_at(state, unit, current, new) }
+    succeeds == every unit in units { keeps_paths(state, unit, current, new, same_names) }
   }
 
   lost = lost_ways(current, new)
@@ -24,19 +24,7 @@ pub fn check_kept(state: State, units: [Label], current: Model, new: Model) {
 }
 
 // The ways that light can cross a unit. Each port that it leaves by has the one that it enters at.
-type Ways = Map<Label, Label>
-
-spec fn crosses(model: Model, from: Label, to: Label) -> Bool {
-  any loss: Loss { carries(model, from, to, loss) }
-}
-
-spec fn are_unused(state: State, unit: Label, ways: Ways) -> Bool {
-  every from: Label, to: Label {
-    if ways.get(to) == from {
-      not (is_in_use(state, unit, from) and is_in_use(state, unit, to))
-    }
-  }
-}
+pub type Ways = Map<Label, Label>
 
 fn ways_through(model: Model) -> Ways {
   claim if is_sound(model) {

@@ -9,10 +9,11 @@ import ./fields { Label }
 import ./fit { Harmed, Problem, Verdict }
 import ./refusals
 import ./renaming { Renames, rerouted }
+import ./specs/in_use { is_in_use, is_plugged }
 import ./specs/light_paths { has_light }
 import ./specs/true_effects
 import ./specs/true_replacement { Replacement }
-import ./specs/true_verdict { is_plugged }
+import ./specs/true_verdict
 import ./specs/validity
 import ./specs/wiring
 import ./state { database, End, State }
@@ -91,7 +92,7 @@ fn assess_wiring(state: State, unit: Label, model: Label, renames: Renames) -> V
   }
 
   prove every port: Label {
-    true_verdict.is_in_use(state, unit, port) == ends.any(end => end.port == port)
+    is_in_use(state, unit, port) == ends.any(end => end.port == port)
   }
 
   prove if validity.is_valid(state) {

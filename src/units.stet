@@ -8,7 +8,7 @@ import ./access { Technician }
 import ./fields { Label, Remark }
 import ./paging { Listing, Wanted }
 import ./refusals
-import ./specs/wiring
+import ./specs/in_use { has_households, has_strands }
 import ./state { database, State, Unit }
 import ./trail
 
@@ -22,16 +22,10 @@ pub fn install(edit state: State, id: Label, take unit: Unit) {
   state.units.insert(id, unit)
 }
 
-spec fn has_households(state: State, id: Label) -> Bool {
-  any household: Label {
-    state.households.row(household) is some(row) and row.unit == id
-  }
-}
-
 pub fn remove(edit state: State, id: Label) {
   claim succeeds
     == ((old state).units.row(id) is not none
-      and not wiring.has_strands(old state, id)
+      and not has_strands(old state, id)
       and not has_households(old state, id))
   claim if succeeds { state.units.row(id) is none }
 

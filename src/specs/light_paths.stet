@@ -4,15 +4,11 @@ import ../light { Place, Step }
 import ../state { State }
 import ../traces { Trace }
 import ./soundness
-import ./true_trace { is_along_strand, is_inside_unit, leads_back }
+import ./true_trace { is_along_strand, is_inside_unit, is_source, leads_back }
 import ./validity { is_valid, model_of }
 
 // Any number of steps. A plain list would limit it.
 pub spec data Chain { steps: List<Step> }
-
-pub spec fn is_source(state: State, unit: Label) -> Bool {
-  model_of(state, unit) is some(model) and model.role is :source
-}
 
 // The steps lead back from a strand in the port at `to`, all the way to a source.
 pub spec fn brings_light(state: State, to: Place, steps: [Step]) -> Bool {

@@ -38,6 +38,11 @@ pub spec fn carries(model: Model, from: Label, to: Label, loss: Loss) -> Bool {
   }
 }
 
+// The same, whatever it loses.
+pub spec fn crosses(model: Model, from: Label, to: Label) -> Bool {
+  any loss: Loss { carries(model, from, to, loss) }
+}
+
 // This is what the rule is for.
 pub proof fn one_way_in(model: Model, to: Label) {
   claim if is_sound(model) {

@@ -5,9 +5,9 @@ import ../free_ports
 import ../light { Place, Step }
 import ../state { Household, State }
 import ../traces
-import ./light_paths { brings_light, Chain, is_lit, is_source, lights_unit }
-import ./true_level { loss_along, reaches }
-import ./true_trace { budget_at, is_along_strand, is_inside_unit, is_margin }
+import ./light_paths { brings_light, Chain, is_lit, lights_unit }
+import ./true_level { reaches }
+import ./true_trace { budget_at, is_along_strand, is_inside_unit, is_margin, is_source, loss_along }
 import ./validity { is_valid }
 
 // Light leaves by the port with this loss, from a source that has this budget.

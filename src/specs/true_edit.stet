@@ -1,22 +1,25 @@
 // What an edit of a model has to keep, in terms of the stored rows alone, and why one that keeps
 // it leaves nobody in the dark.
 import ../equipment { Model }
-import ../fields { Label, Loss }
+import ../fields { Label }
 import ../light { Step }
+import ../paths_in_use { Ways }
+import ../renaming { Renames }
 import ../state { State }
+import ./in_use { ends_are_in_use, is_in_use, keeps_paths }
 import ./light_paths { Chain, has_light, lights_unit }
-import ./soundness { carries }
-import ./true_trace { is_along_strand, is_inside_unit }
-import ./true_verdict { is_in_use, is_plugged }
+import ./true_trace { is_inside_unit }
 import ./validity { model_of }
+import ./wiring
 
-// Light crosses the unit between two ports in use wherever it does today, in the same direction.
-pub spec fn keeps_paths_at(state: State, unit: Label, current: Model, new: Model) -> Bool {
-  every from: Label, to: Label, loss: Loss {
-    if is_in_use(state, unit, from)
-        and is_in_use(state, unit, to)
-        and carries(current, from, to, loss) {
-      any new_loss: Loss { carries(new, from, to, new_loss) }
+// An edit can't rename a port.
+pub const same_names = Renames { ports: Map() }
+
+// Each unit of the model could keep its strands under the new description.
+pub spec fn keeps_ports_in_use(state: State, id: Label, model: Model) -> Bool {
+  every unit: Label {
+    if state.units.row(unit) is some(row) and row.model == id {
+      wiring.takes_ends_at(state, unit, model)
     }
   }
 }
@@ -24,7 +27,16 @@ pub spec fn keeps_paths_at(state: State, unit: Label, current: Model, new: Model
 pub spec fn keeps_paths_in_use(state: State, id: Label, new: Model) -> Bool {
   state.models.row(id) is some(current) and every unit: Label {
     if state.units.row(unit) is some(row) and row.model == id {
-      keeps_paths_at(state, unit, current, new)
+      keeps_paths(state, unit, current, new, same_names)
+    }
+  }
+}
+
+// None of these ways through the unit has a strand at both ends.
+pub spec fn are_unused(state: State, unit: Label, ways: Ways) -> Bool {
+  every from: Label, to: Label {
+    if ways.get(to) == from {
+      not (is_in_use(state, unit, from) and is_in_use(state, unit, to))
     }
   }
 }
@@ -35,7 +47,7 @@ pub spec fn keeps_units_working(state: State, after: State) -> Bool {
     if model_of(state, unit) is some(current) {
       model_of(after, unit) is some(new)
         and new.role == current.role
-        and keeps_paths_at(state, unit, current, new)
+        and keeps_paths(state, unit, current, new, same_names)
     }
   }
 }
@@ -61,12 +73,6 @@ spec fn revised(after: State, step: Step) -> Step {
   } else {
     step
   }
-}
-
-proof fn ends_are_in_use(state: State, step: Step) {
-  require is_along_strand(state, step)
-  claim is_in_use(state, step.from.unit, step.from.port)
-    and is_in_use(state, step.to.unit, step.to.port)
 }
 
 proof fn inner_path_is_kept(state: State, after: State, step: Step) {

@@ -1,12 +1,10 @@
 // What makes a port's loss and budget true, in terms of the stored rows alone.
 import ../budgets { Level }
 import ../fields { Budget, Label }
-import ../light { Place, Step }
+import ../light { Place }
 import ../state { State }
 import ./light_paths { brings_light, Chain, has_light, is_lit, lights_unit }
-import ./true_trace { budget_at, budget_between }
-
-pub spec fn loss_along(steps: [Step]) -> Int { steps.sum(step => step.loss_cdb) }
+import ./true_trace { budget_at, budget_between, loss_along }
 
 // Light comes to the port with this loss, from a source that has this budget.
 pub spec fn reaches(state: State, place: Place, loss: Int, budget: Budget?) -> Bool {

@@ -6,10 +6,11 @@ import ../renaming { Renames }
 import ../replacements
 import ../state { End, State, Strand, Unit }
 import ../traces
+import ./in_use { ends_are_in_use, is_in_use, is_plugged }
 import ./light_paths { Chain, has_light, lights_unit }
 import ./soundness { carries }
 import ./true_trace { is_along_strand, is_inside_unit }
-import ./true_verdict { is_in_use, is_plugged }
+import ./true_verdict
 import ./validity { is_valid, model_of }
 import ./wiring
 
@@ -142,12 +143,6 @@ pub proof fn stays_valid(state: State, change: Replacement, after: State) {
 proof fn strand_is_kept(state: State, change: Replacement, after: State, step: Step) {
   require change.has_outcome(state, after) and is_along_strand(state, step)
   claim is_along_strand(after, change.step(step))
-  claim is_in_use(state, step.from.unit, step.from.port)
-    and is_in_use(state, step.to.unit, step.to.port)
-
-  if step.strand is some(id) and state.strands.row(id) is some(strand) {
-    prove is_plugged(state, strand.a) and is_plugged(state, strand.b)
-  }
 }
 
 proof fn inner_path_is_kept(state: State, change: Replacement, after: State, step: Step) {
@@ -187,8 +182,8 @@ proof fn path_is_kept(state: State, change: Replacement, after: State, unit: Lab
   prove every i in 0..steps.size {
     if i % 2 == 1 { is_inside_unit(after, change.step(steps[i])) }
   } by {
-    strand_is_kept(state, change, after, steps[i - 1])
-    strand_is_kept(state, change, after, steps[i + 1])
+    ends_are_in_use(state, steps[i - 1])
+    ends_are_in_use(state, steps[i + 1])
     inner_path_is_kept(state, change, after, steps[i])
   }
 }

@@ -1,13 +1,10 @@
 // What makes a trace true, in terms of the stored rows alone.
-import ../equipment { Model }
 import ../fields { Budget, Label }
 import ../light { Place, Step }
 import ../state { End, State }
 import ../traces { Trace }
-
-spec fn model_at(state: State, place: Place) -> Frozen<Model>? {
-  if state.units.row(place.unit) is some(unit) { state.models.row(unit.model) } else { none }
-}
+import ./soundness { carries }
+import ./validity { model_of }
 
 pub spec fn is_at(end: End, place: Place) -> Bool {
   end.unit == place.unit and end.port == place.port
@@ -26,12 +23,8 @@ pub spec fn is_along_strand(state: State, step: Step) -> Bool {
 pub spec fn is_inside_unit(state: State, step: Step) -> Bool {
   step.strand is none
     and step.from.unit == step.to.unit
-    and model_at(state, step.to) is some(model)
-    and any path in model.paths {
-      step.loss_cdb == path.loss_cdb
-        and ((path.from == step.from.port and path.to == step.to.port)
-          or (path.two_way and path.to == step.from.port and path.from == step.to.port))
-    }
+    and model_of(state, step.to.unit) is some(model)
+    and carries(model, step.from.port, step.to.port, step.loss_cdb)
 }
 
 // Strands and inner paths take turns, with no gap, from `start` back to `end`.
@@ -56,14 +49,22 @@ pub spec fn is_unplugged(state: State, place: Place) -> Bool {
 }
 
 pub spec fn is_dead_end(state: State, place: Place) -> Bool {
-  model_at(state, place) is some(model)
+  model_of(state, place.unit) is some(model)
     and model.role is not :source
     and every path in model.paths {
       path.to != place.port and not (path.two_way and path.from == place.port)
     }
 }
 
-pub spec fn budget_at(state: State, place: Place) -> Budget? { model_at(state, place)?.budget_cdb }
+pub spec fn is_source(state: State, unit: Label) -> Bool {
+  model_of(state, unit) is some(model) and model.role is :source
+}
+
+pub spec fn loss_along(steps: [Step]) -> Int { steps.sum(step => step.loss_cdb) }
+
+pub spec fn budget_at(state: State, place: Place) -> Budget? {
+  model_of(state, place.unit)?.budget_cdb
+}
 
 // The smaller of the two units' budgets, or the only one given.
 pub spec fn budget_between(state: State, source: Place, terminal: Place) -> Budget? {
@@ -82,13 +83,12 @@ pub spec fn is_true(state: State, start: Place, trace: Trace) -> Bool {
   Trace { status, loss_cdb, budget_cdb, margin_cdb, ends_at, steps } = trace
   leads_back(state, start, steps, ends_at)
     and budget_cdb == (if status is :lit { budget_between(state, ends_at, start) } else { none })
-    and is_margin(margin_cdb, budget_cdb, steps.sum(step => step.loss_cdb))
+    and is_margin(margin_cdb, budget_cdb, loss_along(steps))
     and match status {
-      :lit => model_at(state, ends_at) is some(model)
-        and model.role is :source
+      :lit => is_source(state, ends_at.unit)
         and steps.size % 2 == 1
         and loss_cdb is some(loss)
-        and loss == steps.sum(step => step.loss_cdb)
+        and loss == loss_along(steps)
       :unplugged => loss_cdb is none and steps.size % 2 == 0 and is_unplugged(state, ends_at)
       :dead_end => loss_cdb is none and steps.size % 2 == 1 and is_dead_end(state, ends_at)
       :looped => loss_cdb is none

@@ -1,24 +1,13 @@
 // What makes a replacement check's verdict true, in terms of the stored rows alone.
 import ../equipment { Model }
-import ../fields { Label, Loss }
+import ../fields { Label }
 import ../fit { KeptPath }
 import ../renaming { Renames }
 import ../state { End, State }
+import ./in_use { is_in_use, is_plugged, keeps_paths }
 import ./soundness { carries }
 import ./validity { model_of }
 import ./wiring
-
-pub spec fn is_plugged(state: State, end: End) -> Bool {
-  any id: Label {
-    state.strands.row(id) is some(strand) and (strand.a == end or strand.b == end)
-  }
-}
-
-pub spec fn is_in_use(state: State, unit: Label, port: Label) -> Bool {
-  any end: End {
-    end.unit == unit and end.port == port and is_plugged(state, end)
-  }
-}
 
 // The unit, the model and each port that's renamed all exist.
 pub spec fn names_are_known(state: State, unit: Label, model: Label, renames: Renames) -> Bool {
@@ -45,23 +34,6 @@ pub spec fn keeps_apart(state: State, unit: Label, renames: Renames) -> Bool {
         and is_plugged(state, one)
         and is_plugged(state, other) {
       renames.of(one.port) != renames.of(other.port)
-    }
-  }
-}
-
-// Light passes between the ports in use wherever it does today.
-pub spec fn keeps_paths(
-  state: State,
-  unit: Label,
-  current: Model,
-  new: Model,
-  renames: Renames,
-) -> Bool {
-  every from: Label, to: Label, loss: Loss {
-    if is_in_use(state, unit, from)
-        and is_in_use(state, unit, to)
-        and carries(current, from, to, loss) {
-      any new_loss: Loss { carries(new, renames.of(from), renames.of(to), new_loss) }
     }
   }
 }

@@ -6,9 +6,9 @@ import ../light { Place, Step }
 import ../state { State }
 import ../traces { Trace }
 import ./light_paths { brings_light, Chain, is_lit }
-import ./true_level { enters, loss_along, reaches }
+import ./true_level { enters, reaches }
 import ./true_spread { feeds, is_hop }
-import ./true_trace
+import ./true_trace { loss_along }
 import ./validity { is_valid }
 
 pub spec fn is_right(state: State, known: Known) -> Bool {

@@ -53,12 +53,6 @@ pub spec fn has_room_for(state: State, id: Label, strand: Strand) -> Bool {
     and is_open_to(state, id, strand.b)
 }
 
-pub spec fn has_strands(state: State, unit: Label) -> Bool {
-  any id: Label {
-    state.strands.row(id) is some(strand) and (strand.a.unit == unit or strand.b.unit == unit)
-  }
-}
-
 pub spec fn no_port_is_shared(state: State) -> Bool {
   every id: Label {
     if state.strands.row(id) is some(strand) {
