@@ -4,19 +4,21 @@ import json { Json }
 import server/http { Request, Response }
 import server/verbs { Verbs }
 import ./access { Technician }
-import ./effects
+import ./effects { Effect }
 import ./fields { Label }
-import ./fit { Harmed, Problem, Verdict }
+import ./fit { Fit }
 import ./refusals
 import ./renaming { Renames, rerouted }
 import ./specs/in_use { is_in_use, is_plugged }
 import ./specs/light_paths { has_light }
 import ./specs/true_effects
+import ./specs/true_fit
 import ./specs/true_replacement { Replacement }
 import ./specs/true_verdict
 import ./specs/validity
 import ./specs/wiring
 import ./state { database, End, State }
+import ./verdicts { Harmed, Problem, Verdict }
 
 pub fn assess(
   state: State,
@@ -41,34 +43,34 @@ pub fn assess(
     }
   }
 
-  var verdict = assess_wiring(state, unit, model, renames)
-  if not verdict.fits { return verdict }
+  Fit { problems, paths } = assess_wiring(state, unit, model, renames)
+  if not problems.is_empty() {
+    return Verdict { fits: false, problems, paths, households: [] }
+  }
 
   after = replaced(state, unit, model, renames)
   prove if validity.is_valid(state) { validity.is_valid(after) } by {
-    true_replacement.stays_valid(
-      state,
-      Replacement { unit, model, renames, paths: verdict.paths },
-      after,
-    )
+    true_replacement.stays_valid(state, Replacement { unit, model, renames, paths }, after)
   }
 
-  verdict.households = effects.around(state, after, unit)
-  if may_harm { return verdict }
+  households = effects.around(state, after, unit)
+  harms = if may_harm { [] } else { budget_problems(households) }
+  Verdict { fits: harms.is_empty(), problems: harms, paths, households }
+}
 
-  harmful = verdict.households.filter(effect => effect.is_harmful())
-  verdict.problems =
-    harmful.map(effect => Problem.over_budget(Harmed { household: effect.household }))
-  verdict.fits = harmful.is_empty()
-  verdict
+fn budget_problems(households: [Effect]) -> List<Problem> {
+  households
+    .filter(effect => effect.is_harmful())
+    .map(effect => Problem.over_budget(Harmed { household: effect.household }))
 }
 
 // Judges the role, the ports and the paths, and leaves the households out.
-fn assess_wiring(state: State, unit: Label, model: Label, renames: Renames) -> Verdict {
+fn assess_wiring(state: State, unit: Label, model: Label, renames: Renames) -> Fit {
   claim succeeds == true_verdict.names_are_known(state, unit, model, renames)
 
   // If it fits, each strand in the unit gets a port that accepts it, and no two get the same one.
-  claim if succeeds and result.fits {
+  // The next claim says more, but only of a valid state. `replace_unit`'s last three need this one.
+  claim if succeeds and result.problems.is_empty() {
     state.models.row(model) is some(found)
       and found.role == validity.model_of(state, unit)?.role
       and true_verdict.accepts_all(state, unit, found, renames)
@@ -76,7 +78,7 @@ fn assess_wiring(state: State, unit: Label, model: Label, renames: Renames) -> V
   }
 
   claim if succeeds and validity.is_valid(state) {
-    result.fits == true_verdict.could_replace(state, unit, model, renames)
+    result.problems.is_empty() == true_verdict.could_replace(state, unit, model, renames)
       and true_verdict.lists_kept_paths(state, unit, model, renames, result.paths)
   }
 
@@ -96,9 +98,16 @@ fn assess_wiring(state: State, unit: Label, model: Label, renames: Renames) -> V
   }
 
   prove if validity.is_valid(state) {
-    fit.has_ports_for(new, ends, renames)
+    true_fit.has_ports_for(new, ends, renames)
       == (true_verdict.accepts_all(state, unit, new, renames)
         and true_verdict.keeps_apart(state, unit, renames))
+  }
+
+  prove if validity.is_valid(state) {
+    (every end in ends { true_fit.keeps_feed(current, new, ends, renames, end.port) })
+      == in_use.keeps_paths(state, unit, current, new, renames)
+  } by {
+    true_fit.feeds_are_all_paths(state, unit, current, new, ends, renames)
   }
 
   fit.judge(current, new, ends, renames)
@@ -119,18 +128,15 @@ pub fn replace_unit(
         and assess(old state, unit, model, renames, may_harm).fits)
   }
 
-  claim if succeeds and validity.is_valid(old state) {
-    result.fits and true_verdict.lists_kept_paths(old state, unit, model, renames, result.paths)
-  }
-
-  claim if succeeds {
-    Replacement { unit, model, renames, paths: result.paths }.has_outcome(old state, state)
-  }
-
-  // It does and reports just what the check tried out.
+  // It does and reports just what the check tried out, so all that `assess` claims is true of it.
   claim if succeeds {
     identical(state, replaced(old state, unit, model, renames))
       and result == assess(old state, unit, model, renames, may_harm)
+  }
+
+  // `replaced` is code, so this says from the rows alone what changes and what doesn't.
+  claim if succeeds {
+    Replacement { unit, model, renames, paths: result.paths }.has_outcome(old state, state)
   }
 
   claim if fails { identical(state, old state) }
@@ -142,6 +148,7 @@ pub fn replace_unit(
     }
   }
 
+  // `State.rules` needs these three of every change.
   claim if wiring.all_ends_fit(old state) { wiring.all_ends_fit(state) }
   claim if wiring.no_port_is_shared(old state) { wiring.no_port_is_shared(state) }
   claim if validity.all_households_have_terminals(old state) {

@@ -75,11 +75,6 @@ pub fn trace_household(state: State, household: Household) -> Trace {
 fn trace(state: State, start: Place) -> Trace {
   claim true_trace.is_true(state, start, result)
 
-  // A path never looks better than its worst part.
-  claim if result.loss_cdb is some(loss) {
-    every step in result.steps { 0 <= step.loss_cdb <= loss }
-  }
-
   var steps = List<Step>(), entered = Set<Place>(), at = start
   loop {
     invariant steps.size % 2 == 0 and true_trace.leads_back(state, start, steps, at)

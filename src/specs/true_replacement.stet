@@ -1,11 +1,11 @@
 // What a replacement does to the stored rows, and why one that fits leaves nobody in the dark.
 import ../fields { Label, Loss }
-import ../fit { KeptPath }
 import ../light { Place, Step }
 import ../renaming { Renames }
 import ../replacements
 import ../state { End, State, Strand, Unit }
 import ../traces
+import ../verdicts { KeptPath }
 import ./in_use { ends_are_in_use, is_in_use, is_plugged }
 import ./light_paths { Chain, has_light, lights_unit }
 import ./soundness { carries }

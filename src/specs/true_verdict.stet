@@ -1,9 +1,9 @@
 // What makes a replacement check's verdict true, in terms of the stored rows alone.
 import ../equipment { Model }
 import ../fields { Label }
-import ../fit { KeptPath }
 import ../renaming { Renames }
 import ../state { End, State }
+import ../verdicts { KeptPath }
 import ./in_use { is_in_use, is_plugged, keeps_paths }
 import ./soundness { carries }
 import ./validity { model_of }
