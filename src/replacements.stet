@@ -16,7 +16,6 @@ import ./specs/true_fit
 import ./specs/true_replacement { Replacement }
 import ./specs/true_verdict
 import ./specs/validity
-import ./specs/wiring
 import ./state { database, End, State }
 import ./verdicts { Harmed, Problem, Verdict }
 
@@ -69,7 +68,8 @@ fn assess_wiring(state: State, unit: Label, model: Label, renames: Renames) -> F
   claim succeeds == true_verdict.names_are_known(state, unit, model, renames)
 
   // If it fits, each strand in the unit gets a port that accepts it, and no two get the same one.
-  // The next claim says more, but only of a valid state. `replace_unit`'s last three need this one.
+  // The next claim says more, but only of a valid state. `State.rules` needs this one, since it
+  // proves each rule about strands without assuming the others.
   claim if succeeds and result.problems.is_empty() {
     state.models.row(model) is some(found)
       and found.role == validity.model_of(state, unit)?.role
@@ -146,13 +146,6 @@ pub fn replace_unit(
     every id: Label {
       if has_light(old state, id) { has_light(state, id) }
     }
-  }
-
-  // `State.rules` needs these three of every change.
-  claim if wiring.all_ends_fit(old state) { wiring.all_ends_fit(state) }
-  claim if wiring.no_port_is_shared(old state) { wiring.no_port_is_shared(state) }
-  claim if validity.all_households_have_terminals(old state) {
-    validity.all_households_have_terminals(state)
   }
 
   verdict = assess(state, unit, model, renames, may_harm)
