@@ -98,7 +98,7 @@ test "in all else, an older and a newer admin may do the same things" with scena
       expect try_login(name).text_at("job") == "admin"
       admin = log_in(name)
       add_models(admin)
-      for id in ["olt", "ont", "splitter", "adapter"] {
+      for id in ["headend", "ont", "splitter", "adapter"] {
         expect admin.delete("/models/{id}").status() == 204
       }
 

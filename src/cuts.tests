@@ -13,10 +13,10 @@ test "a cut affects the households behind it, once each" with scenarios {
   with_server(() => {
     admin = village()
     _ = add_household(admin, "annex", "ont-2")
-    expect who(admin, `{"strands":["feeder"]}`) == ["annex", "home-1", "home-2"]
+    expect who(admin, `{"strands":["main"]}`) == ["annex", "home-1", "home-2"]
     expect who(admin, `{"strands":["span"]}`) == ["annex", "home-2"]
-    expect who(admin, `{"strands":["drop-1","feeder","drop-1"]}`) == ["annex", "home-1", "home-2"]
-    expect admin.post("/cut-check", `{"strands":["drop-1"]}`).body
+    expect who(admin, `{"strands":["lead-1","main","lead-1"]}`) == ["annex", "home-1", "home-2"]
+    expect admin.post("/cut-check", `{"strands":["lead-1"]}`).body
       == `{"households":[{"id":"home-1","name":"home-1","contact":"","unit":"ont-1"}]}`
   })
 }
@@ -24,27 +24,27 @@ test "a cut affects the households behind it, once each" with scenarios {
 test "a unit that fails takes all of its strands with it" with scenarios {
   with_server(() => {
     admin = village()
-    expect who(admin, `{"units":["olt-1"]}`) == ["home-1", "home-2"]
+    expect who(admin, `{"units":["head-1"]}`) == ["home-1", "home-2"]
     expect who(admin, `{"units":["wall-2"]}`) == ["home-2"]
-    expect who(admin, `{"units":["ont-1"],"strands":["drop-2"]}`) == ["home-1", "home-2"]
+    expect who(admin, `{"units":["ont-1"],"strands":["lead-2"]}`) == ["home-1", "home-2"]
   })
 }
 
 test "a household that's dark already isn't affected" with scenarios {
   with_server(() => {
     admin = village()
-    _ = admin.delete("/strands/feeder")
-    expect who(admin, `{"strands":["drop-1"],"units":["ont-3"]}`) == []
+    _ = admin.delete("/strands/main")
+    expect who(admin, `{"strands":["lead-1"],"units":["ont-3"]}`) == []
   })
 }
 
 test "a mistyped cut is refused, and isn't called harmless" with scenarios {
   with_server(() => {
     admin = village()
-    expect refusal(admin.post("/cut-check", `{"strands":["feder"]}`)) == "422 unknown_strand"
-    expect refusal(admin.post("/cut-check", `{"units":["olt-2"]}`)) == "422 unknown_unit"
+    expect refusal(admin.post("/cut-check", `{"strands":["mian"]}`)) == "422 unknown_strand"
+    expect refusal(admin.post("/cut-check", `{"units":["head-2"]}`)) == "422 unknown_unit"
     expect refusal(admin.post("/cut-check", `{}`)) == "400 empty_cut"
-    expect admin.post("/cut-check", `{"units":["ont-3"],"strand":["feeder"]}`).status() == 400
+    expect admin.post("/cut-check", `{"units":["ont-3"],"strand":["main"]}`).status() == 400
   })
 }
 
@@ -68,7 +68,7 @@ test "a long list is of the moment it was asked for, however slowly it's read" w
     })
 
     for home in homes { expect admin.post("/households", home).status() == 201 }
-    cut = `{"strands":["drop-1"]}`
+    cut = `{"strands":["lead-1"]}`
     expected = `{"households":[` + "{homes.join(",")},{admin.get("/households/home-1").body}]}"
     expect admin.post("/cut-check", cut).body == expected
 

@@ -43,8 +43,8 @@ test "of the units that aren't connected, only a source has light" with scenario
 test "a free port has no margin if its source has no budget" with scenarios {
   with_server(() => {
     admin = village()
-    _ = admin.delete("/strands/drop-2")
-    expect free_on(admin, "olt-1") == ["pon2 0 null"]
+    _ = admin.delete("/strands/lead-2")
+    expect free_on(admin, "head-1") == ["pon2 0 null"]
     expect free_on(admin, "wall-2") == ["front {215 + 371 + 102 + 20} null"]
   })
 }

@@ -22,7 +22,7 @@ pub fn hire(admin: TestClient, name: Str, job: Str) -> Text {
 }
 
 const sample_models: List<Text> = [
-  `{"id":"olt","role":"source","ports":{"pon1":{"accepts":["sc-upc"]},"pon2":{"accepts":["sc-upc"]}}}`,
+  `{"id":"headend","role":"source","ports":{"pon1":{"accepts":["sc-upc"]},"pon2":{"accepts":["sc-upc"]}}}`,
   `{"id":"ont","role":"terminal","ports":{"pon":{"accepts":["sc-apc"]}}}`,
   `{"id":"splitter","role":"passive",`
     + `"ports":{"in":{"accepts":["sc-apc","splice"]},"out1":{"accepts":["sc-apc"]},"out2":{"accepts":["sc-apc"]}},`
@@ -61,13 +61,14 @@ pub fn add_household(client: TestClient, id: Str, unit: Str) -> Reply {
 }
 
 // Builds this network, and returns the admin. Each ont-N serves home-N, and ont-3 isn't connected.
+// Only its terminals are named as in `example`, since only they are of the same model.
 //
-//     olt-1 --feeder-- split-1 --drop-1-- ont-1
-//                              --span-- wall-2 --drop-2-- ont-2
+//     head-1 --main-- split-1 --lead-1-- ont-1
+//                             --span-- wall-2 --lead-2-- ont-2
 pub fn village() -> TestClient {
   admin = log_in("admin")
   add_models(admin)
-  units = [("olt-1", "olt"), ("split-1", "splitter"), ("wall-2", "adapter")]
+  units = [("head-1", "headend"), ("split-1", "splitter"), ("wall-2", "adapter")]
   for (id, model) in units { expect install_unit(admin, id, model).status() == 201 }
   for n in 1..=3 {
     expect install_unit(admin, "ont-{n}", "ont").status() == 201
@@ -75,10 +76,10 @@ pub fn village() -> TestClient {
   }
 
   for (id, a, b, loss) in [
-    ("feeder", "olt-1 pon1 sc-upc", "split-1 in splice", 215),
-    ("drop-1", "ont-1 pon sc-apc", "split-1 out1 sc-apc", 43),
+    ("main", "head-1 pon1 sc-upc", "split-1 in splice", 215),
+    ("lead-1", "ont-1 pon sc-apc", "split-1 out1 sc-apc", 43),
     ("span", "split-1 out2 sc-apc", "wall-2 back sc-apc", 102),
-    ("drop-2", "wall-2 front sc-apc", "ont-2 pon sc-apc", 7),
+    ("lead-2", "wall-2 front sc-apc", "ont-2 pon sc-apc", 7),
   ] {
     expect add_strand(admin, id, a, b, loss).status() == 201
   }

@@ -18,7 +18,7 @@ test "a terminal stays until its households have moved or left" with scenarios {
   with_server(() => {
     admin = village()
     expect refusal(admin.delete("/units/ont-3")) == "409 unit_in_use"
-    expect refusal(admin.put("/households/home-3", `{"name":"Rai","unit":"olt-1"}`))
+    expect refusal(admin.put("/households/home-3", `{"name":"Rai","unit":"head-1"}`))
       == "422 not_a_terminal"
 
     moved = `{"name":"माया गुरुङ","contact":"ward 3","unit":"ont-1"}`
@@ -69,8 +69,8 @@ test "neither a stranger nor someone who has left can tell that a household exis
 
     // These need well-formed bodies that lead to the household.
     for outsider in [leaver, anonymous()] {
-      expect outsider.post("/cut-check", `{"strands":["drop-1"]}`).status() == 401
-      expect put_strand(outsider, "drop-1", "ont-1 pon sc-apc", "split-1 out1 sc-apc").status()
+      expect outsider.post("/cut-check", `{"strands":["lead-1"]}`).status() == 401
+      expect put_strand(outsider, "lead-1", "ont-1 pon sc-apc", "split-1 out1 sc-apc").status()
         == 401
     }
   })

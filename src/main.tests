@@ -54,7 +54,7 @@ fn set_up_colleagues(name: Str) -> Customer {
   expect add_strand(technician, name, a, b).status() == 201
   expect helpers.put_strand(technician, name, b, a).status() == 200
   expect technician.put("/households/{name}", `{"name":"Rai","unit":"ont-1"}`).status() == 200
-  expect technician.post("/cut-check", `{"strands":["feeder"]}`).status() == 200
+  expect technician.post("/cut-check", `{"strands":["main"]}`).status() == 200
   expect technician.post("/units/split-1/swap-ports", both_outputs).status() == 200
   for route in ["replacement-check", "replacement"] {
     expect technician.post("/units/{name}/{route}", `{"model":"ont"}`).status() == 200
@@ -91,7 +91,7 @@ test "no sequence of requests breaks a rule" (seed: request_search.Seed) with sc
 test "every field that's sent is saved, and read back" with scenarios {
   with_server(() => {
     admin = village()
-    ends = `"a":{"unit":"olt-1","port":"pon2","connector":"sc-upc"},`
+    ends = `"a":{"unit":"head-1","port":"pon2","connector":"sc-upc"},`
       + `"b":{"unit":"ont-4","port":"pon","connector":"sc-apc"},`
     expect admin.post("/units", `{"id":"ont-4","model":"ont","location":"the school"}`).status()
       == 201
@@ -120,7 +120,7 @@ test "every field that's sent is saved, and read back" with scenarios {
 fn record_work(client: TestClient, job: Int) -> Reply {
   technician = client.with_header("idempotency-key", "job-{job}")
   if job == 0 {
-    return add_strand(technician, "direct", "olt-1 pon2 sc-upc", "ont-3 pon sc-apc", 90)
+    return add_strand(technician, "direct", "head-1 pon2 sc-upc", "ont-3 pon sc-apc", 90)
   }
 
   technician.post("/units/split-1/replacement", trade_outputs)

@@ -69,17 +69,17 @@ const pon1 = `"pon1":{"accepts":["sc-upc"]}`
 test "an edit may remove a free port, but not one that's in use" with scenarios {
   with_server(() => {
     admin = village()
-    before = admin.get("/models/olt").body
-    without_port = admin.put("/models/olt", olt_with(`"pon2":{"accepts":["sc-upc"]}`))
+    before = admin.get("/models/headend").body
+    without_port = admin.put("/models/headend", olt_with(`"pon2":{"accepts":["sc-upc"]}`))
     expect refusal(without_port) == "409 port_in_use"
     expect without_port.text_at("message")
-      == "Port pon1 has to stay and accept sc-upc, since it holds strand feeder on unit olt-1."
-    other_kind = admin.put("/models/olt", olt_with(`"pon1":{"accepts":["lc-upc"]}`))
+      == "Port pon1 has to stay and accept sc-upc, since it holds strand main on unit head-1."
+    other_kind = admin.put("/models/headend", olt_with(`"pon1":{"accepts":["lc-upc"]}`))
     expect refusal(other_kind) == "409 port_in_use"
-    expect admin.get("/models/olt").body == before
+    expect admin.get("/models/headend").body == before
 
-    expect admin.put("/models/olt", olt_with(pon1)).status() == 200
-    expect admin.get("/models/olt").json_at("ports") == "\{{pon1}}"
+    expect admin.put("/models/headend", olt_with(pon1)).status() == 200
+    expect admin.get("/models/headend").json_at("ports") == "\{{pon1}}"
     expect admin.put("/models/prism", olt_with(pon1)).status() == 404
   })
 }
@@ -88,13 +88,13 @@ test "an edit can't leave a flaw, or change the role of installed units" with sc
   with_server(() => {
     admin = village()
     as_terminal = olt_with(pon1).replace("source", "terminal")
-    expect refusal(admin.put("/models/olt", as_terminal)) == "409 model_in_use"
+    expect refusal(admin.put("/models/headend", as_terminal)) == "409 model_in_use"
     two_ports = as_terminal.replace(pon1, pon1 + `,"lan":{"accepts":["rj45"]}`)
     expect refusal(admin.put("/models/ont", two_ports)) == "400 flawed_model"
 
-    _ = admin.delete("/strands/feeder")
-    _ = admin.delete("/units/olt-1")
-    expect admin.put("/models/olt", as_terminal).status() == 200
+    _ = admin.delete("/strands/main")
+    _ = admin.delete("/units/head-1")
+    expect admin.put("/models/headend", as_terminal).status() == 200
   })
 }
 
@@ -104,8 +104,8 @@ test "a port that's removed and plugged at the same time gets only one of the tw
     statuses = simulate(
       only: [],
       () => tasks.all(
-        () => admin.put("/models/olt", olt_with(pon1)).status(),
-        () => add_strand(admin, "direct", "olt-1 pon2 sc-upc", "ont-3 pon sc-apc").status(),
+        () => admin.put("/models/headend", olt_with(pon1)).status(),
+        () => add_strand(admin, "direct", "head-1 pon2 sc-upc", "ont-3 pon sc-apc").status(),
       ),
     )
 

@@ -113,11 +113,11 @@ test "a swap needs two different ports of a known unit" with scenarios {
   })
 }
 
-// The splitter's `in` would take either drop, but its outputs don't take the feeder's splice.
+// The splitter's `in` would take either lead, but its outputs don't take the main strand's splice.
 test "neither end moves if one's new port doesn't accept its connector" with scenarios {
   with_server(() => {
     admin = village()
-    if each(false, true) { expect admin.delete("/strands/drop-1").status() == 204 }
+    if each(false, true) { expect admin.delete("/strands/lead-1").status() == 204 }
     at_first = admin.get("/strands").body
     for (one, other) in [("in", "out1"), ("out1", "in")] {
       reply = send_swap(admin, "split-1", [one, other])

@@ -55,7 +55,7 @@ test "a model that doesn't fit gets every reason why" with scenarios {
       expect reply.json_at("fits") == "false" and reply.json_at("problems") == problems
     }
 
-    expect ask(admin, "ont-3", `{"model":"olt"}`).json_at("problems")
+    expect ask(admin, "ont-3", `{"model":"headend"}`).json_at("problems")
       == `[{"problem":"different_role"}]`
   })
 }
@@ -87,7 +87,7 @@ test "a replacement moves the strands, and the households get its losses" with s
 
     expect admin.post("/units/split-1/replacement", proposal("2", "1")).status() == 200
     expect admin.get("/units/split-1").json_at("strands")
-      == `{"2":"drop-1","com":"feeder","1":"span"}`
+      == `{"2":"lead-1","com":"main","1":"span"}`
     expect admin.get("/households/home-1/trace").int_at("loss_cdb") == 43 + 530 + 215
     expect admin.delete("/models/splitter").status() == 204
   })
@@ -112,8 +112,8 @@ test "a replacement can't take away a port that's plugged at the same time" with
     statuses = simulate(
       only: [],
       () => tasks.all(
-        () => admin.post("/units/olt-1/replacement", `{"model":"mini"}`).status(),
-        () => add_strand(admin, "direct", "olt-1 pon2 sc-upc", "ont-3 pon sc-apc").status(),
+        () => admin.post("/units/head-1/replacement", `{"model":"mini"}`).status(),
+        () => add_strand(admin, "direct", "head-1 pon2 sc-upc", "ont-3 pon sc-apc").status(),
       ),
     )
 

@@ -14,14 +14,14 @@ fn ending(client: TestClient, household: Str) -> Text {
 test "a trace adds up every strand and inner path back to the source" with scenarios {
   with_server(() => {
     admin = village()
-    expect ending(admin, "home-1") == "lit olt-1 pon1 {43 + 350 + 215}"
-    expect ending(admin, "home-2") == "lit olt-1 pon1 {7 + 20 + 102 + 371 + 215}"
+    expect ending(admin, "home-1") == "lit head-1 pon1 {43 + 350 + 215}"
+    expect ending(admin, "home-2") == "lit head-1 pon1 {7 + 20 + 102 + 371 + 215}"
     expect admin.get("/households/home-4/trace").status() == 404
 
     reply = admin.get("/households/home-1/trace")
     expect reply.int_at("steps.size") == 3
     expect reply.json_at("steps.0")
-      == `{"from":{"unit":"split-1","port":"out1"},"to":{"unit":"ont-1","port":"pon"},"strand":"drop-1","loss_cdb":43}`
+      == `{"from":{"unit":"split-1","port":"out1"},"to":{"unit":"ont-1","port":"pon"},"strand":"lead-1","loss_cdb":43}`
     expect reply.json_at("steps.1")
       == `{"from":{"unit":"split-1","port":"in"},"to":{"unit":"split-1","port":"out1"},"strand":null,"loss_cdb":350}`
   })
@@ -32,13 +32,13 @@ test "a dark household's trace says where it stops, and has no loss" with scenar
     admin = village()
     expect ending(admin, "home-3") == "unplugged ont-3 pon null"
 
-    _ = admin.delete("/strands/feeder")
+    _ = admin.delete("/strands/main")
     expect ending(admin, "home-2") == "unplugged split-1 in null"
 
     // The splitter is the wrong way round, and then it feeds itself.
-    _ = put_strand(admin, "drop-2", "ont-2 pon sc-apc", "split-1 in sc-apc")
+    _ = put_strand(admin, "lead-2", "ont-2 pon sc-apc", "split-1 in sc-apc")
     expect ending(admin, "home-2") == "dead_end split-1 in null"
-    _ = put_strand(admin, "drop-2", "wall-2 front sc-apc", "split-1 in sc-apc")
+    _ = put_strand(admin, "lead-2", "wall-2 front sc-apc", "split-1 in sc-apc")
     expect ending(admin, "home-1") == "looped split-1 in null"
   })
 }
@@ -65,7 +65,7 @@ test "a trace follows an edit of a model" with scenarios {
     admin = village()
     adapter = admin.get("/models/adapter").body.replace(`"id":"adapter",`, "")
     expect admin.put("/models/adapter", adapter.replace(":20,", ":35,")).status() == 200
-    expect ending(admin, "home-2") == "lit olt-1 pon1 730"
+    expect ending(admin, "home-2") == "lit head-1 pon1 730"
 
     // Its light enters at the back, so it needs the path to go both ways.
     one_way = adapter.replace("true", "false")
