@@ -1,4 +1,5 @@
 import server/scenarios { anonymous }
+import ./catalog { add_model, olt_model }
 import ./helpers { hire, log_in, refusal, with_server }
 
 test "an admin adds staff, who may do only their own jobs" with scenarios {
@@ -8,9 +9,8 @@ test "an admin adds staff, who may do only their own jobs" with scenarios {
     _ = hire(admin, "tara", "technician")
     expect admin.get("/staff").int_at("items.size") == 3
 
-    model = `{"id":"olt","role":"source","ports":{"pon":{"accepts":["sc-upc"]}}}`
-    expect log_in("tara").post("/models", model).status() == 403
-    expect log_in("asha").post("/models", model).status() == 201
+    expect add_model(log_in("tara"), "olt", olt_model()).status() == 403
+    expect add_model(log_in("asha"), "olt", olt_model()).status() == 201
 
     friend = `{"name":"bo","password":"bo password","job":"engineer"}`
     expect log_in("asha").post("/staff", friend).status() == 403

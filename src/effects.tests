@@ -1,23 +1,27 @@
+import json { Writer }
 import tasks
 import server/scenarios { Reply, TestClient }
+import ./catalog {
+  add_model, olt_model, one_by_two, one_by_two_ports, one_way, ont_model, panel, passive, put_model,
+}
 import ./helpers {
-  add_model, add_neighbors, add_strand, example, example_with_budgets, her_loss, hire, install_unit,
-  log_in, olt_model, one_by_two, ont_model, put_strand, refusal, set_feeder_loss, with_server,
+  add_neighbors, add_panel, example, example_with_budgets, her_loss, hire, log_in, refusal,
+  set_feeder_loss, with_server,
 }
 import ./trunk
 
 // Adds the model under a new id, and returns the body that proposes it.
-fn propose(client: TestClient, model: Str) -> Text {
+fn propose(client: TestClient, take model: Writer) -> Text {
   id = "spare-{client.get("/models").int_at("items.size")}"
   expect add_model(client, id, model).status() == 201
   json.object().put("model", id).finish()
 }
 
-fn ask(client: TestClient, unit: Str, model: Str) -> Reply {
+fn ask(client: TestClient, unit: Str, take model: Writer) -> Reply {
   client.post("/units/{unit}/replacement-check", propose(client, model))
 }
 
-fn splitter(loss: Int) -> Text { one_by_two(loss, loss) }
+fn splitter(loss: Int) -> Writer { one_by_two(loss, loss) }
 
 // Each is written as its id, loss, new loss, margin and new margin.
 fn listed(reply: Reply) -> List<Text> {
@@ -66,24 +70,10 @@ test "it lists those whose light starts at, crosses or ends at the unit, in orde
   })
 }
 
-fn panel(loss: Int) -> Text {
-  var ports = json.object()
-  for port in ["a", "b", "c", "d"] {
-    ports = ports.object(port, json.object().put("accepts", ["sc-apc"]))
-  }
-
-  paths = `[{"from":"a","to":"b","loss_cdb":N},{"from":"c","to":"d","loss_cdb":N}]`
-  `{"role":"passive","ports":` + ports.finish() + `,"paths":` + paths.replace("N", "{loss}") + "}"
-}
-
 test "light that crosses the unit twice is listed once, with both losses" with scenarios {
   with_server(() => {
     admin = example_with_budgets()
-    _ = add_model(admin, "panel", panel(20))
-    _ = install_unit(admin, "panel-1", "panel")
-    _ = put_strand(admin, "drop-1", "pole-7 out1 sc-apc", "panel-1 a sc-apc", 43)
-    _ = add_strand(admin, "patch", "panel-1 b sc-apc", "panel-1 c sc-apc", 5)
-    _ = add_strand(admin, "lead", "panel-1 d sc-apc", "ont-1 pon sc-apc", 7)
+    add_panel(admin)
     reply = ask(admin, "panel-1", panel(1000))
     expect harms_her(reply) and listed(reply) == ["1042: 660 2620 1840 -120"]
   })
@@ -92,8 +82,8 @@ test "light that crosses the unit twice is listed once, with both losses" with s
 test "a household that would gain its light has no old loss or margin" with scenarios {
   with_server(() => {
     admin = example_with_budgets()
-    only_out2 = one_by_two(350, 360).replace(`{"from":"in","to":"out1","loss_cdb":350},`, "")
-    expect admin.put("/models/1x2?remove_paths=true", only_out2).status() == 200
+    only_out2 = passive(one_by_two_ports, [one_way("in", "out2", 360)])
+    expect put_model(admin, "1x2", only_out2, "?remove_paths=true").status() == 200
     reply = ask(admin, "pole-7", splitter(2243))
     expect fits(reply) and listed(reply) == ["1042: null 2501 null -1"]
   })
@@ -168,7 +158,7 @@ test "a budget that's too tight harms a household, even one that had none" with 
     had_budget = each(true, false)
     admin = if had_budget { example_with_budgets() } else { example() }
     margin = if had_budget { "1892" } else { "null" }
-    for (unit, model) in [("ont-1", ont_model("600")), ("olt-1", olt_model("600"))] {
+    for (unit, model) in [("ont-1", ont_model(600)), ("olt-1", olt_model(600))] {
       reply = ask(admin, unit, model)
       expect harms_her(reply) and listed(reply) == ["1042: 608 608 {margin} -8"]
     }
@@ -187,7 +177,7 @@ test "each household that's harmed is a problem, in order of id" with scenarios 
 test "two replacements at the same time can't both spend one margin" with scenarios {
   with_server(() => {
     admin = example_with_budgets()
-    (lossier, weaker) = (propose(admin, splitter(1000)), propose(admin, ont_model("1000")))
+    (lossier, weaker) = (propose(admin, splitter(1000)), propose(admin, ont_model(1000)))
     statuses = simulate(
       only: [],
       () => tasks.all(

@@ -1,6 +1,7 @@
 import server/scenarios { TestClient }
+import ./catalog { add_model }
 import ./helpers {
-  add_model, add_neighbors, example_with_budgets, hire, install_unit, log_in, village, with_server,
+  add_neighbors, example_with_budgets, hire, install_unit, log_in, village, with_server,
 }
 
 // Each is written as its name, loss and margin.
@@ -52,12 +53,8 @@ test "a free port has no margin if its source has no budget" with scenarios {
 test "free ports are in byte order" with scenarios {
   with_server(() => {
     admin = log_in("admin")
-    var ports = json.object()
-    for name in ["p_1", "p2", "p10", "p.1", "p-1"] {
-      ports = ports.object(name, json.object().put("accepts", ["sc-upc"]))
-    }
-
-    _ = add_model(admin, "olt", json.object().put("role", "source").object("ports", ports).finish())
+    ports = ["p_1 sc-upc", "p2 sc-upc", "p10 sc-upc", "p.1 sc-upc", "p-1 sc-upc"]
+    _ = add_model(admin, "olt", catalog.model("source", ports))
     _ = install_unit(admin, "olt-1", "olt")
     expect free_on(admin, "olt-1")
       == ["p-1", "p.1", "p10", "p2", "p_1"].map(name => "{name} 0 null")

@@ -1,6 +1,9 @@
 // What the scenes share.
 import json
 import server/scenarios { Reply, TestClient, anonymous, as_user }
+import ./catalog {
+  add_model, olt_model, one_by_two, one_way, ont_model, panel, passive, pigtail, put_model, two_way,
+}
 import ./main
 
 pub fn with_server(scene: fn()) {
@@ -21,19 +24,21 @@ pub fn hire(admin: TestClient, name: Str, job: Str) -> Text {
   admin.post("/staff", body).text_at("id")
 }
 
-const sample_models: List<Text> = [
-  `{"id":"headend","role":"source","ports":{"pon1":{"accepts":["sc-upc"]},"pon2":{"accepts":["sc-upc"]}}}`,
-  `{"id":"ont","role":"terminal","ports":{"pon":{"accepts":["sc-apc"]}}}`,
-  `{"id":"splitter","role":"passive",`
-    + `"ports":{"in":{"accepts":["sc-apc","splice"]},"out1":{"accepts":["sc-apc"]},"out2":{"accepts":["sc-apc"]}},`
-    + `"paths":[{"from":"in","to":"out1","loss_cdb":350},{"from":"in","to":"out2","loss_cdb":371}]}`,
-  `{"id":"adapter","role":"passive",`
-    + `"ports":{"front":{"accepts":["sc-apc"]},"back":{"accepts":["sc-apc"]}},`
-    + `"paths":[{"from":"front","to":"back","loss_cdb":20,"two_way":true}]}`,
-]
-
+// Adds the models that `village` is built from.
 pub fn add_models(engineer: TestClient) {
-  for model in sample_models { expect engineer.post("/models", model).status() == 201 }
+  splitter = passive(
+    ["in sc-apc splice", "out1 sc-apc", "out2 sc-apc"],
+    [one_way("in", "out1", 350), one_way("in", "out2", 371)],
+  )
+
+  for (id, body) in [
+    ("headend", catalog.model("source", ["pon1 sc-upc", "pon2 sc-upc"])),
+    ("ont", ont_model()),
+    ("splitter", splitter),
+    ("adapter", passive(["front sc-apc", "back sc-apc"], [two_way("front", "back", 20)])),
+  ] {
+    expect add_model(engineer, id, body).status() == 201
+  }
 }
 
 pub fn install_unit(client: TestClient, id: Str, model: Str) -> Reply {
@@ -87,43 +92,16 @@ pub fn village() -> TestClient {
   admin
 }
 
-// A model like the `1x2` in README.md's example, without an id.
-pub fn one_by_two(to_out1: Int, to_out2: Int) -> Text {
-  `{"role":"passive",`
-    + `"ports":{"in":{"accepts":["splice"]},"out2":{"accepts":["sc-apc"]},"out1":{"accepts":["sc-apc"]}},`
-    + `"paths":[{"from":"in","to":"out1","loss_cdb":`
-    + "{to_out1}},"
-    + `{"from":"in","to":"out2","loss_cdb":`
-    + "{to_out2}}]}"
-}
-
-// These are like its `olt` and its `ont`. A budget is written as JSON.
-pub fn olt_model(budget: Str = "null") -> Text {
-  `{"role":"source","ports":{"pon":{"accepts":["sc-upc"]}},"budget_cdb":` + budget + "}"
-}
-
-pub fn ont_model(budget: Str = "null") -> Text {
-  `{"role":"terminal","ports":{"pon":{"accepts":["sc-apc"]}},"budget_cdb":` + budget + "}"
-}
-
-const pigtail =
-  `{"role":"passive","ports":{"tail":{"accepts":["splice"]},"plug":{"accepts":["sc-apc"]}},`
-    + `"paths":[{"from":"tail","to":"plug","loss_cdb":25,"two_way":true}]}`
-
-pub fn add_model(client: TestClient, id: Str, model: Str) -> Reply {
-  client.post("/models", "\{\"id\":\"{id}\",{model[1..]}")
-}
-
 // Builds the network in README.md's example, and returns the admin.
 pub fn example() -> TestClient {
   admin = log_in("admin")
-  for (id, model) in [
+  for (id, body) in [
     ("olt", olt_model()),
     ("ont", ont_model()),
     ("1x2", one_by_two(350, 360)),
-    ("pigtail", pigtail),
+    ("pigtail", pigtail(two_way("tail", "plug", 25))),
   ] {
-    expect add_model(admin, id, model).status() == 201
+    expect add_model(admin, id, body).status() == 201
   }
 
   for (id, model) in [("olt-1", "olt"), ("pole-7", "1x2"), ("ont-1", "ont")] {
@@ -140,8 +118,8 @@ pub fn example() -> TestClient {
 // The same network, where `olt` has a budget of 2800 and `ont` one of 2500.
 pub fn example_with_budgets() -> TestClient {
   admin = example()
-  expect admin.put("/models/olt", olt_model("2800")).status() == 200
-  expect admin.put("/models/ont", ont_model("2500")).status() == 200
+  expect put_model(admin, "olt", olt_model(2800)).status() == 200
+  expect put_model(admin, "ont", ont_model(2500)).status() == 200
   admin
 }
 
@@ -150,6 +128,17 @@ pub fn add_neighbors(client: TestClient) {
   expect install_unit(client, "ont-2", "ont").status() == 201
   expect add_strand(client, "drop-2", "pole-7 out2 sc-apc", "ont-2 pon sc-apc", 50).status() == 201
   for id in ["1001", "1099"] { expect add_household(client, id, "ont-2").status() == 201 }
+}
+
+// Takes the example's drop through panel-1 twice, which brings her loss to 660.
+//
+//     pole-7 --drop-1-- p1 p2 --jumper-- p3 p4 --cord-- ont-1
+pub fn add_panel(client: TestClient) {
+  expect add_model(client, "panel", panel(20)).status() == 201
+  expect install_unit(client, "panel-1", "panel").status() == 201
+  expect put_strand(client, "drop-1", "pole-7 out1 sc-apc", "panel-1 p1 sc-apc", 43).status() == 200
+  expect add_strand(client, "jumper", "panel-1 p2 sc-apc", "panel-1 p3 sc-apc", 5).status() == 201
+  expect add_strand(client, "cord", "panel-1 p4 sc-apc", "ont-1 pon sc-apc", 7).status() == 201
 }
 
 pub fn set_feeder_loss(client: TestClient, loss: Int) {

@@ -3,6 +3,7 @@ import tasks
 import server/access_test { Customer }
 import server/request_search
 import server/scenarios { Reply, TestClient, anonymous, as_user }
+import ./catalog { add_model, ont_model, passive, put_model, two_way }
 import ./helpers { add_strand, hire, log_in, village, with_server }
 
 const trade_outputs = `{"model":"splitter","ports":{"out1":"out2","out2":"out1"}}`
@@ -30,16 +31,15 @@ fn set_up_colleagues(name: Str) -> Customer {
     .with_login(log_in("{name}-engineer").post("/password", change.replace("NAME", name)))
   technician = log_in("{name}-technician")
 
-  tray = `"description":"a tray","role":"passive","paths":[{"from":"a","to":"b","loss_cdb":5,"two_way":true}],`
-    + `"ports":{"a":{"accepts":["splice","sc-apc"]},"b":{"accepts":["splice"]}}}`
-  expect engineer.post("/models", "\{\"id\":\"{name}-tray\",{tray}").status() == 201
-  expect engineer.put("/models/{name}-tray", "\{{tray}").status() == 200
+  tray =
+    passive(["a splice sc-apc", "b splice"], [two_way("a", "b", 5)]).put("description", "a tray")
+  expect add_model(engineer, "{name}-tray", tray).status() == 201
+  expect put_model(engineer, "{name}-tray", tray).status() == 200
   expect engineer.delete("/models/{name}-tray").status() == 204
 
-  model = `"role":"terminal","budget_cdb":2500,"ports":{"pon":{"accepts":["sc-apc"]}}}`
-  expect engineer.post("/models", "\{\"id\":\"{name}\",{model}").status() == 201
-  expect engineer.put("/models/{name}", "\{{model}").status() == 200
-  expect engineer.put("/models/{name}?remove_paths=true", "\{{model}").status() == 200
+  expect add_model(engineer, name, ont_model(2500)).status() == 201
+  expect put_model(engineer, name, ont_model(2500)).status() == 200
+  expect put_model(engineer, name, ont_model(2500), "?remove_paths=true").status() == 200
   expect helpers.install_unit(technician, "{name}-stray", "ont").status() == 201
   expect technician.patch("/units/{name}-stray", `{"location":"the store"}`).status() == 200
   expect technician.delete("/units/{name}-stray").status() == 204

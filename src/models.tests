@@ -1,9 +1,8 @@
+import json
 import tasks
 import server/scenarios { anonymous, kill, start }
-import ./helpers {
-  add_model, add_strand, example, log_in, olt_model, one_by_two, ont_model, refusal, village,
-  with_server,
-}
+import ./catalog { add_model, model, olt_model, one_by_two, one_way, ont_model, passive, put_model }
+import ./helpers { add_strand, example, log_in, refusal, village, with_server }
 
 const ont = `{"id":"ont","description":"","role":"terminal","ports":{"pon":{"accepts":["sc-apc"]}},"paths":[]}`
 
@@ -34,67 +33,58 @@ test "a model needs well-formed ports" with scenarios {
       `{"pon":{"accepts":["SC/APC"]}}`,
       `{"pon":{"accepts":["sc-apc"]},"pon":{"accepts":["lc-upc"]}}`,
     ] {
-      expect admin.post("/models", `{"id":"olt","role":"source","ports":` + ports + "}").status()
-        == 400
+      body = json.object().put("role", "source").raw("ports", ports)
+      expect add_model(admin, "olt", body).status() == 400
     }
   })
-}
-
-// A passive model with the ports a and b, and one inner path.
-fn with_path(path: Str) -> Text {
-  ports = `{"a":{"accepts":["splice"]},"b":{"accepts":["splice"]}}`
-  `{"id":"tray","role":"passive","ports":` + ports + `,"paths":[` + path + "]}"
 }
 
 test "an inner path joins two of the model's ports, and loses whole hundredths" with scenarios {
   with_server(() => {
     admin = log_in("admin")
-    stray = admin.post("/models", with_path(`{"from":"a","to":"c","loss_cdb":5}`))
+    ports = ["a splice", "b splice"]
+    stray = add_model(admin, "tray", passive(ports, [one_way("a", "c", 5)]))
     expect refusal(stray) == "400 flawed_model"
     expect stray.text_at("message") == "A path names c, which isn't a port."
 
     for loss in ["-1", "0.5", "10001", "null"] {
-      path = `{"from":"a","to":"b","loss_cdb":` + loss + "}"
-      expect admin.post("/models", with_path(path)).status() == 400
+      path = json.object().put("from", "a").put("to", "b").raw("loss_cdb", loss)
+      expect add_model(admin, "tray", passive(ports, [path])).status() == 400
     }
 
-    expect admin.post("/models", with_path(`{"from":"a","to":"b","loss_cdb":5}`)).status() == 201
+    expect add_model(admin, "tray", passive(ports, [one_way("a", "b", 5)])).status() == 201
   })
 }
-
-fn olt_with(ports: Str) -> Text { `{"role":"source","ports":{` + ports + "}}" }
-
-const pon1 = `"pon1":{"accepts":["sc-upc"]}`
 
 test "an edit may remove a free port, but not one that's in use" with scenarios {
   with_server(() => {
     admin = village()
     before = admin.get("/models/headend").body
-    without_port = admin.put("/models/headend", olt_with(`"pon2":{"accepts":["sc-upc"]}`))
+    without_port = put_model(admin, "headend", model("source", ["pon2 sc-upc"]))
     expect refusal(without_port) == "409 port_in_use"
     expect without_port.text_at("message")
       == "Port pon1 has to stay and accept sc-upc, since it holds strand main on unit head-1."
-    other_kind = admin.put("/models/headend", olt_with(`"pon1":{"accepts":["lc-upc"]}`))
+    other_kind = put_model(admin, "headend", model("source", ["pon1 lc-upc"]))
     expect refusal(other_kind) == "409 port_in_use"
     expect admin.get("/models/headend").body == before
 
-    expect admin.put("/models/headend", olt_with(pon1)).status() == 200
-    expect admin.get("/models/headend").json_at("ports") == "\{{pon1}}"
-    expect admin.put("/models/prism", olt_with(pon1)).status() == 404
+    expect put_model(admin, "headend", model("source", ["pon1 sc-upc"])).status() == 200
+    expect admin.get("/models/headend").json_at("ports") == `{"pon1":{"accepts":["sc-upc"]}}`
+    expect put_model(admin, "prism", model("source", ["pon1 sc-upc"])).status() == 404
   })
 }
 
 test "an edit can't leave a flaw, or change the role of installed units" with scenarios {
   with_server(() => {
     admin = village()
-    as_terminal = olt_with(pon1).replace("source", "terminal")
-    expect refusal(admin.put("/models/headend", as_terminal)) == "409 model_in_use"
-    two_ports = as_terminal.replace(pon1, pon1 + `,"lan":{"accepts":["rj45"]}`)
-    expect refusal(admin.put("/models/ont", two_ports)) == "400 flawed_model"
+    as_terminal = model("terminal", ["pon1 sc-upc"])
+    expect refusal(put_model(admin, "headend", as_terminal)) == "409 model_in_use"
+    two_ports = model("terminal", ["pon1 sc-upc", "lan rj45"])
+    expect refusal(put_model(admin, "ont", two_ports)) == "400 flawed_model"
 
     _ = admin.delete("/strands/main")
     _ = admin.delete("/units/head-1")
-    expect admin.put("/models/headend", as_terminal).status() == 200
+    expect put_model(admin, "headend", as_terminal).status() == 200
   })
 }
 
@@ -104,7 +94,7 @@ test "a port that's removed and plugged at the same time gets only one of the tw
     statuses = simulate(
       only: [],
       () => tasks.all(
-        () => admin.put("/models/headend", olt_with(pon1)).status(),
+        () => put_model(admin, "headend", model("source", ["pon1 sc-upc"])).status(),
         () => add_strand(admin, "direct", "head-1 pon2 sc-upc", "ont-3 pon sc-apc").status(),
       ),
     )
@@ -116,13 +106,13 @@ test "a port that's removed and plugged at the same time gets only one of the tw
 test "a budget survives a crash, and an edit without one removes it" with scenarios {
   with_server(() => {
     admin = example()
-    for without in [ont_model("null"), ont.replace(`"id":"ont",`, "")] {
-      expect admin.put("/models/ont", ont_model("2500")).int_at("budget_cdb") == 2500
+    for without in [ont_model(budget: none), model("terminal", ["pon sc-apc"])] {
+      expect put_model(admin, "ont", ont_model(2500)).int_at("budget_cdb") == 2500
       kill()
       start([])
       expect admin.get("/models/ont").int_at("budget_cdb") == 2500
 
-      expect admin.put("/models/ont", without).status() == 200
+      expect put_model(admin, "ont", without).status() == 200
       expect admin.get("/models/ont").body == ont
     }
   })
@@ -131,20 +121,20 @@ test "a budget survives a crash, and an edit without one removes it" with scenar
 test "a budget is from 0 to 10,000, and a passive model has none" with scenarios {
   with_server(() => {
     admin = example()
-    for budget in ["0", "10000"] {
-      expect add_model(admin, "olt-{budget}", olt_model(budget)).json_at("budget_cdb") == budget
+    for budget in [0, 10_000] {
+      expect add_model(admin, "olt-{budget}", olt_model(budget)).int_at("budget_cdb") == budget
     }
 
     for budget in ["-1", "10001", "0.5"] {
-      expect admin.put("/models/olt", olt_model(budget)).status() == 400
+      body = model("source", ["pon sc-upc"]).raw("budget_cdb", budget)
+      expect put_model(admin, "olt", body).status() == 400
     }
 
-    fields = one_by_two(350, 360)
-    with_budget = `{"budget_cdb":0,` + fields[1..]
-    reply = admin.put("/models/1x2", with_budget)
+    with_budget = one_by_two(350, 360).put("budget_cdb", 0)
+    reply = put_model(admin, "1x2", with_budget)
     expect refusal(reply) == "400 flawed_model"
     expect reply.text_at("message") == "Only a source or a terminal has a budget."
     expect refusal(add_model(admin, "spare", with_budget)) == "400 flawed_model"
-    expect admin.put("/models/1x2", `{"budget_cdb":null,` + fields[1..]).status() == 200
+    expect put_model(admin, "1x2", one_by_two(350, 360).raw("budget_cdb", "null")).status() == 200
   })
 }

@@ -1,8 +1,9 @@
 import tasks
 import server/scenarios { Reply, TestClient, anonymous, kill, start }
+import ./catalog { olt_model, put_model }
 import ./helpers {
-  add_household, add_model, add_neighbors, add_strand, example, her_loss, hire, install_unit,
-  log_in, olt_model, put_strand, refusal, village, with_server,
+  add_household, add_neighbors, add_panel, example, her_loss, hire, install_unit, log_in, refusal,
+  village, with_server,
 }
 
 fn send_swap(client: TestClient, unit: Str, ports: List<Text>) -> Reply {
@@ -50,18 +51,10 @@ test "a technician swaps the drops of a full splitter, and that outlasts a resta
   })
 }
 
-const panel = `{"role":"passive","ports":{"p1":{"accepts":["sc-apc"]},"p2":{"accepts":["sc-apc"]},`
-  + `"p3":{"accepts":["sc-apc"]},"p4":{"accepts":["sc-apc"]}},`
-  + `"paths":[{"from":"p1","to":"p2","loss_cdb":20},{"from":"p3","to":"p4","loss_cdb":20}]}`
-
 test "a swap turns a jumper round, and may leave a household dark" with scenarios {
   with_server(() => {
     admin = example()
-    _ = add_model(admin, "panel", panel)
-    _ = install_unit(admin, "panel-1", "panel")
-    _ = put_strand(admin, "drop-1", "pole-7 out1 sc-apc", "panel-1 p1 sc-apc", 43)
-    _ = add_strand(admin, "jumper", "panel-1 p2 sc-apc", "panel-1 p3 sc-apc", 5)
-    _ = add_strand(admin, "tail", "panel-1 p4 sc-apc", "ont-1 pon sc-apc", 7)
+    add_panel(admin)
     expect her_loss(admin) == "660"
 
     expect send_swap(admin, "panel-1", ["p2", "p3"]).status() == 200
@@ -81,7 +74,7 @@ test "a swap turns a jumper round, and may leave a household dark" with scenario
 test "a swap may put a household over budget" with scenarios {
   with_server(() => {
     admin = example()
-    expect admin.put("/models/olt", olt_model("610")).status() == 200
+    expect put_model(admin, "olt", olt_model(610)).status() == 200
     expect admin.get("/households/1042/trace").int_at("margin_cdb") == 2
 
     expect send_swap(admin, "pole-7", ["out1", "out2"]).status() == 200

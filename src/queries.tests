@@ -1,5 +1,6 @@
 import server/scenarios { Reply, anonymous }
-import ./helpers { example, her_loss, hire, log_in, olt_model, with_server }
+import ./catalog { olt_model, put_model }
+import ./helpers { example, her_loss, hire, log_in, with_server }
 import ./tour
 
 // The name that a request was refused for.
@@ -23,7 +24,7 @@ test "a wrong name in a query is refused, after 401 and 403 and before 404" with
 
     _ = hire(admin, "tara", "technician")
     expect anonymous().get("/traces?margin_under=0").status() == 401
-    expect log_in("tara").put("/models/olt?x=1", olt_model()).status() == 403
+    expect put_model(log_in("tara"), "olt", olt_model(), "?x=1").status() == 403
     expect log_in("tara").get("/staff?x=1").status() == 403
     expect admin.get("/traces?margin_below=0&limit=5&from=").status() == 200
     expect anonymous().get("/healthz?x=1").status() == 200

@@ -1,18 +1,19 @@
 import tasks
 import server/scenarios { Reply, TestClient }
+import ./catalog { add_model, model, one_way, passive }
 import ./helpers {
   add_strand, example, her_loss, install_unit, put_strand, refusal, village, with_server,
 }
 
-// Another maker's splitter, whose ports have other names. Port 3 takes another kind of connector.
-const three_way = `{"id":"three-way","role":"passive","ports":{"com":{"accepts":["splice"]},`
-  + `"1":{"accepts":["sc-apc"]},"2":{"accepts":["sc-apc"]},"3":{"accepts":["lc-apc"]},"4":{"accepts":["sc-apc"]}},`
-  + `"paths":[{"from":"com","to":"1","loss_cdb":520},{"from":"com","to":"2","loss_cdb":530},`
-  + `{"from":"com","to":"3","loss_cdb":540}]}`
-
+// Adds another maker's splitter, whose ports have other names. Port 3 takes another connector.
 fn with_spare() -> TestClient {
   admin = village()
-  expect admin.post("/models", three_way).status() == 201
+  three_way = passive(
+    ["com splice", "1 sc-apc", "2 sc-apc", "3 lc-apc", "4 sc-apc"],
+    [one_way("com", "1", 520), one_way("com", "2", 530), one_way("com", "3", 540)],
+  )
+
+  expect add_model(admin, "three-way", three_way).status() == 201
   admin
 }
 
@@ -105,10 +106,7 @@ test "two strands can trade ports" with scenarios {
 test "a replacement can't take away a port that's plugged at the same time" with scenarios {
   with_server(() => {
     admin = village()
-    _ = admin.post(
-      "/models",
-      `{"id":"mini","role":"source","ports":{"pon1":{"accepts":["sc-upc"]}}}`,
-    )
+    _ = add_model(admin, "mini", model("source", ["pon1 sc-upc"]))
     statuses = simulate(
       only: [],
       () => tasks.all(

@@ -1,6 +1,7 @@
 // One working request for each route that needs a sign-in, for tests of rules that cover them all.
 import server/scenarios { Reply, StoredRow, TestClient, checkpoint, start, stored_rows }
-import ./helpers { example, hire, ont_model, with_server }
+import ./catalog { ont_model }
+import ./helpers { example, hire, with_server }
 
 pub data Stop { method: Text, path: Text, body: Text }
 
@@ -38,8 +39,8 @@ pub fn writes(admin: TestClient) -> List<Stop> {
   [
     stop("POST /staff", `{"name":"eng","password":"a long password","job":"engineer"}`),
     stop("DELETE /staff/{hire(admin, "leaver", "technician")}"),
-    stop("POST /models", `{"id":"spare",` + ont_model()[1..]),
-    stop("PUT /models/spare", ont_model("2500")),
+    stop("POST /models", ont_model().put("id", "spare").finish()),
+    stop("PUT /models/spare", ont_model(2500).finish()),
     stop("POST /units", `{"id":"ont-2","model":"spare"}`),
     stop("PATCH /units/ont-2", `{"location":"the school"}`),
     stop("POST /strands", `{"id":"drop-2","loss_cdb":50,` + ends),

@@ -1,7 +1,7 @@
 import server/scenarios { TestClient }
+import ./catalog { olt_model, ont_model, put_model }
 import ./helpers {
-  add_neighbors, example, example_with_budgets, olt_model, ont_model, put_strand, set_feeder_loss,
-  village, with_server,
+  add_neighbors, example, example_with_budgets, put_strand, set_feeder_loss, village, with_server,
 }
 
 // Returns how a household's trace ends, as in "lit olt-1 pon1 608".
@@ -100,14 +100,14 @@ test "a household's budget is the smaller of its source's and its terminal's" wi
     admin = example()
     expect her_standing(admin) == "lit null null"
     for (id, model, standing) in [
-      ("olt", olt_model("2800"), "lit 2800 2192"),
-      ("ont", ont_model("2500"), "lit 2500 1892"),
+      ("olt", olt_model(2800), "lit 2800 2192"),
+      ("ont", ont_model(2500), "lit 2500 1892"),
       ("ont", ont_model(), "lit 2800 2192"),
-      ("ont", ont_model("2900"), "lit 2800 2192"),
+      ("ont", ont_model(2900), "lit 2800 2192"),
       ("olt", olt_model(), "lit 2900 2292"),
-      ("olt", olt_model("0"), "lit 0 -608"),
+      ("olt", olt_model(0), "lit 0 -608"),
     ] {
-      expect admin.put("/models/{id}", model).status() == 200
+      expect put_model(admin, id, model).status() == 200
       expect her_standing(admin) == standing
     }
   })
