@@ -2,8 +2,8 @@
 import tasks
 import server/members
 import server/saved_state
-import server/scenarios { Reply, TestClient, anonymous, kill, start }
-import ./helpers { add_models, hire, log_in, refusal }
+import server/scenarios { Reply, TestClient, kill, start }
+import ./helpers { add_models, hire, items, log_in, refusal, try_login }
 import ./main
 import ./state { database }
 
@@ -18,10 +18,6 @@ fn with_admins(names: [Str], scene: fn()) {
   })
 }
 
-fn try_login(name: Str) -> Reply {
-  anonymous().post("/login", "name={name}&password={name}+password", :form)
-}
-
 // A client who is logged in, and their own id.
 data Account { client: TestClient, id: Text }
 
@@ -33,12 +29,7 @@ fn Account.remove(self, other: Account) -> Reply { @client.delete("/staff/{other
 
 // Each person's name and job, as in "ann admin", in order.
 fn Account.staff(self) -> List<Text> {
-  reply = @client.get("/staff")
-  List
-    .filled_by(reply.int_at("items.size"), i => {
-      "{reply.text_at("items.{i}.name")} {reply.text_at("items.{i}.job")}"
-    })
-    .sorted()
+  items(@client.get("/staff")).map(each => "{each.text_at("name")} {each.text_at("job")}").sorted()
 }
 
 test "an admin removes only those who came before, and a used name changes nothing" with scenarios {

@@ -1,12 +1,11 @@
 import random
 import tasks
 import server/scenarios { TestClient, wait, write }
-import ./helpers { add_household, example, refusal, village, with_server }
+import ./helpers { add_household, example, items, refusal, village, with_server }
 import ./trunk { Head }
 
 fn who(client: TestClient, cut: Str) -> List<Text> {
-  reply = client.post("/cut-check", cut)
-  List.filled_by(reply.int_at("households.size"), i => reply.text_at("households.{i}.id"))
+  items(client.post("/cut-check", cut), "households").map(household => household.text_at("id"))
 }
 
 test "a cut affects the households behind it, once each" with scenarios {

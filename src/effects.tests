@@ -5,7 +5,7 @@ import ./catalog {
   add_model, olt_model, one_by_two, one_by_two_ports, one_way, ont_model, panel, passive, put_model,
 }
 import ./helpers {
-  add_neighbors, add_panel, example, example_with_budgets, her_loss, hire, log_in, refusal,
+  add_neighbors, add_panel, example, example_with_budgets, her_loss, hire, items, log_in, refusal,
   set_feeder_loss, with_server,
 }
 import ./trunk
@@ -25,10 +25,9 @@ fn splitter(loss: Int) -> Writer { one_by_two(loss, loss) }
 
 // Each is written as its id, loss, new loss, margin and new margin.
 fn listed(reply: Reply) -> List<Text> {
-  List.filled_by(reply.int_at("households.size"), i => {
-    fields = ["loss_cdb", "new_loss_cdb", "margin_cdb", "new_margin_cdb"]
-    values = fields.map(field => reply.json_at("households.{i}.{field}"))
-    "{reply.text_at("households.{i}.household")}: {values.join(" ")}"
+  fields = ["loss_cdb", "new_loss_cdb", "margin_cdb", "new_margin_cdb"]
+  items(reply, "households").map(effect => {
+    "{effect.text_at("household")}: {fields.map(field => effect.json_at(field)).join(" ")}"
   })
 }
 

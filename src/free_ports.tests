@@ -1,15 +1,13 @@
 import server/scenarios { TestClient }
 import ./catalog { add_model }
 import ./helpers {
-  add_neighbors, example_with_budgets, hire, install_unit, log_in, village, with_server,
+  add_neighbors, example_with_budgets, hire, install_unit, items, log_in, village, with_server,
 }
 
 // Each is written as its name, loss and margin.
 fn free_on(client: TestClient, unit: Str) -> List<Text> {
-  reply = client.get("/units/{unit}/free-ports")
-  List.filled_by(reply.int_at("ports.size"), i => {
-    values = ["loss_cdb", "margin_cdb"].map(field => reply.json_at("ports.{i}.{field}"))
-    "{reply.text_at("ports.{i}.port")} {values.join(" ")}"
+  items(client.get("/units/{unit}/free-ports"), "ports").map(free => {
+    "{free.text_at("port")} {free.json_at("loss_cdb")} {free.json_at("margin_cdb")}"
   })
 }
 

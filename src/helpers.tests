@@ -10,9 +10,18 @@ pub fn with_server(scene: fn()) {
   scenarios.run(main.main, settings: ["ADMIN_NAME=admin", "ADMIN_PASSWORD=admin password"], scene)
 }
 
-pub fn log_in(name: Str) -> TestClient {
-  as_user(name)
-    .with_login(anonymous().post("/login", "name={name}&password={name}+password", :form))
+// In these scenes, everyone's password is their name and then " password".
+pub fn try_login(name: Str) -> Reply {
+  anonymous().post("/login", "name={name}&password={name}+password", :form)
+}
+
+pub fn log_in(name: Str) -> TestClient { as_user(name).with_login(try_login(name)) }
+
+// Each item of one of the reply's lists, as a reply of its own.
+pub fn items(reply: Reply, list: Str = "items") -> List<Reply> {
+  List.filled_by(reply.int_at("{list}.size"), i => {
+    Reply { end: reply.end, body: reply.json_at("{list}.{i}") }
+  })
 }
 
 // A failed reply's status and code, as in "409 id_taken".

@@ -4,7 +4,7 @@ import server/access_test { Customer }
 import server/request_search
 import server/scenarios { Reply, TestClient, anonymous, as_user }
 import ./catalog { add_model, ont_model, passive, put_model, two_way }
-import ./helpers { add_strand, hire, log_in, village, with_server }
+import ./helpers { add_strand, hire, items, log_in, village, with_server }
 
 const trade_outputs = `{"model":"splitter","ports":{"out1":"out2","out2":"out1"}}`
 const both_outputs = `{"ports":["out1","out2"]}`
@@ -127,8 +127,7 @@ fn record_work(client: TestClient, job: Int) -> Reply {
 }
 
 fn losses(client: TestClient) -> List<Text> {
-  reply = client.get("/traces")
-  List.filled_by(3, i => reply.json_at("items.{i}.loss_cdb"))
+  items(client.get("/traces")).map(trace => trace.json_at("loss_cdb"))
 }
 
 // This runs many times, with a crash, a power loss or a bad disk at each write in turn.

@@ -1,9 +1,7 @@
 import server/scenarios { Reply }
-import ./helpers { example, with_server }
+import ./helpers { example, items, with_server }
 
-fn ids(page: Reply) -> List<Text> {
-  List.filled_by(page.int_at("items.size"), i => page.text_at("items.{i}.id"))
-}
+fn ids(page: Reply) -> List<Text> { items(page).map(item => item.text_at("id")) }
 
 test "a list comes in order of id, a page at a time" with scenarios {
   with_server(() => {

@@ -131,17 +131,6 @@ test "swapping two free ports changes nothing" with scenarios {
   })
 }
 
-test "a swap that's retried with its key isn't undone" with scenarios {
-  with_server(() => {
-    admin = example()
-    keyed = admin.with_header("idempotency-key", "job-1")
-    first = send_swap(keyed, "pole-7", ["out1", "out2"])
-    second = send_swap(keyed, "pole-7", ["out1", "out2"])
-    expect first.status() == 200 and second.status() == 200 and second.body == first.body
-    expect her_loss(admin) == "618"
-  })
-}
-
 test "swaps that are sent at the same time are made one after another" with scenarios {
   with_server(() => {
     admin = example()

@@ -1,7 +1,8 @@
 import server/scenarios { TestClient }
 import ./catalog { olt_model, ont_model, put_model }
 import ./helpers {
-  add_neighbors, example, example_with_budgets, put_strand, set_feeder_loss, village, with_server,
+  add_neighbors, example, example_with_budgets, items, put_strand, set_feeder_loss, village,
+  with_server,
 }
 
 // Returns how a household's trace ends, as in "lit olt-1 pon1 608".
@@ -49,9 +50,8 @@ test "a splitter that feeds itself lights nobody, in a trace, a cut or a check" 
     expect put_strand(admin, "feeder", "pole-7 out2 sc-apc", "pole-7 in splice", 215).status()
       == 200
     expect ending(admin, "1042") == "looped pole-7 in null"
-    reply = admin.get("/households/1042/trace")
-    expect List.filled_by(reply.int_at("steps.size"), i => reply.int_at("steps.{i}.loss_cdb"))
-      == [43, 350, 215, 360]
+    steps = items(admin.get("/households/1042/trace"), "steps")
+    expect steps.map(step => step.int_at("loss_cdb")) == [43, 350, 215, 360]
 
     expect admin.post("/cut-check", `{"units":["pole-7"]}`).json_at("households") == "[]"
     verdict = admin.post("/units/pole-7/replacement-check", `{"model":"1x2"}`)
@@ -128,8 +128,7 @@ test "a household that's over budget is still lit, and a dark one has no budget"
 }
 
 fn listed_below(client: TestClient, margin: Int) -> List<Text> {
-  reply = client.get("/traces?margin_below={margin}")
-  List.filled_by(reply.int_at("items.size"), i => reply.text_at("items.{i}.household"))
+  items(client.get("/traces?margin_below={margin}")).map(trace => trace.text_at("household"))
 }
 
 test "margin_below lists just the households that have a smaller margin" with scenarios {

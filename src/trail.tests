@@ -1,5 +1,5 @@
 import server/scenarios { Checkpoint, TestClient, anonymous, checkpoint, set_disk_fault, start }
-import ./helpers { example, hire, log_in, with_server }
+import ./helpers { example, hire, items, log_in, with_server }
 import ./tour
 
 fn lines_with(since: Checkpoint, texts: [Str]) -> List<Text> {
@@ -58,13 +58,11 @@ data Listed { records: List<Text>, accounts: List<Text> }
 
 fn listed(admin: TestClient) -> Listed {
   records = ["model", "unit", "strand", "household"].flat_map(kind => {
-    page = admin.get("/{kind}s")
-    List.filled_by(page.int_at("items.size"), i => "{kind} {page.text_at("items.{i}.id")}")
+    items(admin.get("/{kind}s")).map(record => "{kind} {record.text_at("id")}")
   })
 
-  staff = admin.get("/staff")
-  accounts = List.filled_by(staff.int_at("items.size"), i => {
-    "account {staff.text_at("items.{i}.id")} named {staff.text_at("items.{i}.name")}"
+  accounts = items(admin.get("/staff")).map(person => {
+    "account {person.text_at("id")} named {person.text_at("name")}"
   })
 
   Listed { records, accounts }
