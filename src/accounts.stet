@@ -6,7 +6,8 @@ import server/http { Anyone, Created, NoLimit, Reply, Request, Response }
 import server/members { Member }
 import server/verbs { Verbs }
 import ./access { Admin, Job, Technician }
-import ./paging { Listing, Wanted }
+import ./paging { Listing }
+import ./queries { WantedPage }
 import ./state { database }
 import ./trail
 
@@ -53,7 +54,7 @@ fn change_password(technician: Technician, request: Request, change: PasswordCha
   )
 }
 
-fn list(_: Admin, wanted: Wanted) -> Listing<Person> {
+fn list(_: Admin, wanted: WantedPage) -> Listing<Person> {
   page = database.members().list(wanted.from, wanted.limit)
   Listing { items: page.items.map(member => person(member)), next: page.next }
 }

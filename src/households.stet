@@ -5,7 +5,8 @@ import server/http { Created, Reply, Request, Response }
 import server/verbs { Verbs }
 import ./access { Technician }
 import ./fields { Label, Name, Remark }
-import ./paging { Listing, Wanted }
+import ./paging { Listing }
+import ./queries { WantedPage }
 import ./refusals
 import ./specs/validity
 import ./state { database, Household, State }
@@ -61,7 +62,7 @@ pub fn record(id: Label, household: Household) -> HouseholdRecord {
   HouseholdRecord { id, name: household.name, contact: household.contact, unit: household.unit }
 }
 
-fn list(_: Technician, request: Request, wanted: Wanted) -> Listing<HouseholdRecord> {
+fn list(_: Technician, request: Request, wanted: WantedPage) -> Listing<HouseholdRecord> {
   database.read(request, state => {
     paging.listing(
       state.households.all().page(wanted.from, wanted.limit, (id, row) => record(id, row))

@@ -7,8 +7,9 @@ import server/verbs { Verbs }
 import ./access { Engineer, Technician }
 import ./equipment { Model, Role }
 import ./fields { Label }
-import ./paging { Listing, Wanted }
+import ./paging { Listing }
 import ./paths_in_use
+import ./queries { EditOptions, WantedPage }
 import ./refusals
 import ./specs/in_use { has_units }
 import ./specs/light_paths { has_light }
@@ -125,7 +126,7 @@ pub fn add_routes(edit router: http.Router<Text>) {
 data ModelRecord is Json { id: Label, model: Flat<Model> }
 data ModelSummary is Json { id: Text, description: Text, role: Role, port_count: Int }
 
-fn list(_: Technician, request: Request, wanted: Wanted) -> Listing<ModelSummary> {
+fn list(_: Technician, request: Request, wanted: WantedPage) -> Listing<ModelSummary> {
   database.read(request, state => {
     paging.listing(state.models.all().page(wanted.from, wanted.limit, (id, model) => {
       ModelSummary {
@@ -149,8 +150,6 @@ fn create(engineer: Engineer, request: Request, new: ModelRecord) -> Response {
     Created(new).respond()
   })
 }
-
-data EditOptions is http.Query { remove_paths: Bool = false }
 
 fn update(
   engineer: Engineer,

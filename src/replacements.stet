@@ -7,6 +7,7 @@ import ./access { Technician }
 import ./effects { Effect }
 import ./fields { Label }
 import ./fit { Fit }
+import ./queries { ReplacementOptions }
 import ./refusals
 import ./renaming { Renames, rerouted }
 import ./specs/in_use { is_in_use, is_plugged }
@@ -217,14 +218,13 @@ pub fn add_routes(edit router: http.Router<Text>) {
 }
 
 data Proposal is Json { model: Label, ports: Map<Label, Label> = Map() }
-data Options is http.Query { allow_over_budget: Bool = false }
 
 fn check_replacement(
   _: Technician,
   request: Request,
   id: Label,
   proposal: Proposal,
-  options: Options,
+  options: ReplacementOptions,
 ) -> Verdict {
   renames = Renames { ports: proposal.ports }
   database.read(request, state => {
@@ -237,7 +237,7 @@ fn make_replacement(
   request: Request,
   id: Label,
   proposal: Proposal,
-  options: Options,
+  options: ReplacementOptions,
 ) -> Response {
   claim before replace_unit(_, _, _, _, may_harm) { may_harm == options.allow_over_budget }
 

@@ -5,7 +5,8 @@ import server/http { Created, Reply, Request, Response }
 import server/verbs { Verbs }
 import ./access { Technician }
 import ./fields { Label, Loss, Remark }
-import ./paging { Listing, Wanted }
+import ./paging { Listing }
+import ./queries { WantedPage }
 import ./refusals
 import ./specs/wiring
 import ./state { database, End, State, Strand }
@@ -72,7 +73,7 @@ fn record(id: Label, strand: Strand) -> StrandRecord {
   StrandRecord { id, a: strand.a, b: strand.b, loss_cdb: strand.loss_cdb, note: strand.note }
 }
 
-fn list(_: Technician, request: Request, wanted: Wanted) -> Listing<StrandRecord> {
+fn list(_: Technician, request: Request, wanted: WantedPage) -> Listing<StrandRecord> {
   database.read(request, state => {
     paging.listing(
       state.strands.all().page(wanted.from, wanted.limit, (id, row) => record(id, row))

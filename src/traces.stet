@@ -8,7 +8,8 @@ import ./budgets { Level }
 import ./fields { Budget, Label }
 import ./levels { Known }
 import ./light { inlet, installed_model, path_into, Place, Step, strand_into }
-import ./paging { Listing, Wanted }
+import ./paging { Listing }
+import ./queries { MarginFilter, WantedPage }
 import ./specs/light_paths { Chain, lights_unit }
 import ./specs/true_level
 import ./specs/true_trace
@@ -134,10 +135,12 @@ data Summary {
 
 Summary is Json { writes_null = true }
 
-data Filter { margin_below: Int? }
-Filter is http.Query { null_is_none = false }
-
-fn list(_: Technician, request: Request, wanted: Wanted, filter: Filter) -> Listing<Summary> {
+fn list(
+  _: Technician,
+  request: Request,
+  wanted: WantedPage,
+  filter: MarginFilter,
+) -> Listing<Summary> {
   database.read(request, state => {
     var known = Known()
     paging.listing(state.households.all().page(wanted.from, wanted.limit, (id, household) => {

@@ -6,7 +6,8 @@ import server/http { Created, Reply, Request, Response }
 import server/verbs { Verbs }
 import ./access { Technician }
 import ./fields { Label, Remark }
-import ./paging { Listing, Wanted }
+import ./paging { Listing }
+import ./queries { WantedPage }
 import ./refusals
 import ./specs/in_use { has_households, has_strands }
 import ./state { database, State, Unit }
@@ -49,7 +50,7 @@ fn record(id: Label, unit: Unit) -> UnitRecord {
   UnitRecord { id, model: unit.model, location: unit.location }
 }
 
-fn list(_: Technician, request: Request, wanted: Wanted) -> Listing<UnitRecord> {
+fn list(_: Technician, request: Request, wanted: WantedPage) -> Listing<UnitRecord> {
   database.read(request, state => {
     paging.listing(
       state.units.all().page(wanted.from, wanted.limit, (id, unit) => record(id, unit))
