@@ -41,9 +41,9 @@ pub fn around(today: State, after: State, unit: Label) -> List<Effect> {
   for done, id in ids {
     invariant found.size == done and every i in 0..done { found[i].household == ids[i] }
     invariant if is_valid(today) and is_valid(after) {
-      upstream.is_right(today, known_today)
-        and upstream.is_right(after, known_after)
-        and every effect in found { true_effects.is_true(today, after, effect) }
+      upstream.has_true_levels(today, known_today)
+        and upstream.has_true_levels(after, known_after)
+        and every effect in found { true_effects.is_true_effect(today, after, effect) }
     }
 
     household = after.households.get(id) else panic("it has just been found")

@@ -45,7 +45,7 @@ pub fn of_unit(state: State, unit: Label) -> List<FreePort> {
   for done, port in names {
     invariant ports.size == done and every i in 0..done { ports[i].port == names[i] }
     invariant if is_valid(state) {
-      upstream.is_right(state, known) and every free in ports {
+      upstream.has_true_levels(state, known) and every free in ports {
         true_drop.offers(state, Place { unit, port: free.port }, free.loss_cdb, free.margin_cdb)
       }
     }

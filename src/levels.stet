@@ -19,12 +19,12 @@ pub type Known = Map<Place, Level?>
 
 // The loss and the budget that the household's trace would show.
 pub fn level_at(state: State, household: Household, edit known: Known) -> Level? {
-  claim if is_valid(state) and upstream.is_right(state, old known) {
+  claim if is_valid(state) and upstream.has_true_levels(state, old known) {
     true_level.receives(state, household.unit, result?.loss_cdb, result?.margin())
   }
 
-  claim if is_valid(state) and upstream.is_right(state, old known) {
-    upstream.is_right(state, known)
+  claim if is_valid(state) and upstream.has_true_levels(state, old known) {
+    upstream.has_true_levels(state, known)
   }
 
   start = inlet(state, household)
@@ -42,12 +42,12 @@ pub fn level_at(state: State, household: Household, edit known: Known) -> Level?
 
 // The light that leaves a unit by this port, whether or not it holds a strand.
 pub fn level_out_of(state: State, exit: Place, edit known: Known) -> Level? {
-  claim if is_valid(state) and upstream.is_right(state, old known) {
+  claim if is_valid(state) and upstream.has_true_levels(state, old known) {
     true_drop.offers(state, exit, result?.loss_cdb, result?.margin())
   }
 
-  claim if is_valid(state) and upstream.is_right(state, old known) {
-    upstream.is_right(state, known)
+  claim if is_valid(state) and upstream.has_true_levels(state, old known) {
+    upstream.has_true_levels(state, known)
   }
 
   model = installed_model(state, exit.unit)
@@ -59,18 +59,18 @@ pub fn level_out_of(state: State, exit: Place, edit known: Known) -> Level? {
 
 // The light that enters a unit at `start`.
 pub fn level_into(state: State, start: Place, edit known: Known) -> Level? {
-  claim if is_valid(state) and upstream.is_right(state, old known) {
+  claim if is_valid(state) and upstream.has_true_levels(state, old known) {
     (result is not none) == light_paths.is_lit(state, start)
       and true_level.enters(state, start, result, 0)
-      and upstream.is_right(state, known)
+      and upstream.has_true_levels(state, known)
   }
 
   (level, way) = walk_back(state, start, known)
 
   // Each port on the way is nearer the source, so its light is brighter than it is at `start`.
   for place, yet_to_lose in way {
-    invariant if is_valid(state) and upstream.is_right(state, old known) {
-      upstream.is_right(state, known)
+    invariant if is_valid(state) and upstream.has_true_levels(state, old known) {
+      upstream.has_true_levels(state, known)
     }
 
     known[place] = level?.before_losing(yet_to_lose)
@@ -82,7 +82,7 @@ pub fn level_into(state: State, start: Place, edit known: Known) -> Level? {
 // Returns the light that enters at `start`, and the ports on the way back that weren't known yet,
 // each with the loss between it and `start`.
 fn walk_back(state: State, start: Place, known: Known) -> (Level?, Map<Place, Int>) {
-  claim if is_valid(state) and upstream.is_right(state, known) {
+  claim if is_valid(state) and upstream.has_true_levels(state, known) {
     upstream.is_settled(state, start, result.1, result.0, 0)
   }
 

@@ -85,7 +85,7 @@ fn lit_ends(state: State, ids: [Label]) -> List<Place> {
 
   var ends = List<Place>(), known = Known()
   for done, id in ids {
-    invariant if is_valid(state) { upstream.is_right(state, known) }
+    invariant if is_valid(state) { upstream.has_true_levels(state, known) }
     invariant if is_valid(state) {
       every place: Place {
         ends.has(place)

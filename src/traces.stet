@@ -38,7 +38,7 @@ pub Trace is Json { writes_null = true }
 
 pub fn trace_household(state: State, household: Household) -> Trace {
   claim any port: Label {
-    true_trace.is_true(state, Place { unit: household.unit, port }, result)
+    true_trace.is_true_trace(state, Place { unit: household.unit, port }, result)
   }
 
   // It misses no source: if any path brings the household light, the trace is that path.
@@ -74,7 +74,7 @@ pub fn trace_household(state: State, household: Household) -> Trace {
 // Walks back from the port where light would enter a unit, and keeps every step. If you need only
 // the totals, levels.stet is cheaper.
 fn trace(state: State, start: Place) -> Trace {
-  claim true_trace.is_true(state, start, result)
+  claim true_trace.is_true_trace(state, start, result)
 
   var steps = List<Step>(), entered = Set<Place>(), at = start
   loop {

@@ -104,7 +104,7 @@ pub proof fn lit_on_the_way(state: State, to: Place, steps: [Step], index: Int) 
 
 pub proof fn true_trace_finds(state: State, start: Place, trace: Trace, lit: [Step]) {
   require is_valid(state)
-    and true_trace.is_true(state, start, trace)
+    and true_trace.is_true_trace(state, start, trace)
     and brings_light(state, start, lit)
   claim trace.status is :lit and trace.steps == lit
 

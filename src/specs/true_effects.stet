@@ -24,7 +24,7 @@ pub spec fn meets(state: State, terminal: Label, unit: Label) -> Bool {
   }
 }
 
-pub spec fn is_true(today: State, after: State, effect: Effect) -> Bool {
+pub spec fn is_true_effect(today: State, after: State, effect: Effect) -> Bool {
   after.households.row(effect.household) is some(household)
     and receives(today, household.unit, effect.loss_cdb, effect.margin_cdb)
     and receives(after, household.unit, effect.new_loss_cdb, effect.new_margin_cdb)
@@ -32,7 +32,7 @@ pub spec fn is_true(today: State, after: State, effect: Effect) -> Bool {
 
 pub spec fn lists_all(today: State, after: State, unit: Label, listed: [Effect]) -> Bool {
   opaque
-  (every effect in listed { is_true(today, after, effect) }) and every id: Label {
+  (every effect in listed { is_true_effect(today, after, effect) }) and every id: Label {
     (any effect in listed { effect.household == id })
       == (after.households.row(id) is some(household) and meets(after, household.unit, unit))
   }

@@ -79,7 +79,7 @@ pub spec fn is_margin(margin: Int?, budget: Budget?, loss: Int) -> Bool {
   if budget is some(most) { margin is some(left) and loss + left == most } else { margin is none }
 }
 
-pub spec fn is_true(state: State, start: Place, trace: Trace) -> Bool {
+pub spec fn is_true_trace(state: State, start: Place, trace: Trace) -> Bool {
   Trace { status, loss_cdb, budget_cdb, margin_cdb, ends_at, steps } = trace
   leads_back(state, start, steps, ends_at)
     and budget_cdb == (if status is :lit { budget_between(state, ends_at, start) } else { none })

@@ -11,7 +11,7 @@ import ./true_spread { feeds, is_hop }
 import ./true_trace { loss_along }
 import ./validity { is_valid }
 
-pub spec fn is_right(state: State, known: Known) -> Bool {
+pub spec fn has_true_levels(state: State, known: Known) -> Bool {
   every place: Place {
     if known.get(place) is some(answer) { enters(state, place, answer, 0) }
   }
