@@ -152,12 +152,6 @@ pub fn replace_unit(
   verdict = assess(state, unit, model, renames, may_harm)
   if not verdict.fits { fail refusals.does_not_fit() }
 
-  prove every id: Label {
-    if state.strands.row(id) is some(strand) {
-      is_plugged(state, strand.a) and is_plugged(state, strand.b)
-    }
-  }
-
   change_model(edit state, unit, model, renames)
 
   spec change = Replacement { unit, model, renames, paths: verdict.paths }

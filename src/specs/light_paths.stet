@@ -81,6 +81,7 @@ pub proof fn follows_light(state: State, start: Place, steps: [Step], end: Place
 
   ways_back_agree(state, start, steps, end, lit, lit[lit.size - 1].from, min(steps.size, lit.size))
   if steps.size > lit.size {
+    // Its next step would be inside the source.
     prove is_inside_unit(state, steps[lit.size]) and is_source(state, steps[lit.size].to.unit)
   }
 }

@@ -66,14 +66,12 @@ pub proof fn feeds_are_all_paths(
     crosses(current, from, to) == (current.feed(to)?.from == from)
       and crosses(new, from, to) == (new.feed(to)?.from == from)
   } by {
-    crosses_from_feed(current, from, to)
-    crosses_from_feed(new, from, to)
+    crosses_from_feed(current, from, to)  // the paths that have to stay
+    crosses_from_feed(new, from, to)      // the ones that do
   }
 }
 
 proof fn crosses_from_feed(model: Model, from: Label, to: Label) {
   require is_sound(model)
   claim crosses(model, from, to) == (model.feed(to)?.from == from)
-
-  if model.feed(to) is some(feed) { prove carries(model, feed.from, to, feed.loss_cdb) }
 }

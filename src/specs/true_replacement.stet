@@ -140,11 +140,6 @@ pub proof fn stays_valid(state: State, change: Replacement, after: State) {
   prove wiring.no_port_is_shared(after)
 }
 
-proof fn strand_is_kept(state: State, change: Replacement, after: State, step: Step) {
-  require change.has_outcome(state, after) and is_along_strand(state, step)
-  claim is_along_strand(after, change.step(step))
-}
-
 proof fn inner_path_is_kept(state: State, change: Replacement, after: State, step: Step) {
   require change.fits(state) and change.has_outcome(state, after) and is_inside_unit(state, step)
   require is_in_use(state, step.from.unit, step.from.port)
@@ -174,16 +169,14 @@ proof fn path_is_kept(state: State, change: Replacement, after: State, unit: Lab
 
   prove every i in 0..steps.size {
     if i % 2 == 0 { is_along_strand(after, change.step(steps[i])) }
-  } by {
-    strand_is_kept(state, change, after, steps[i])
   }
 
   // An inner path lies between two strands, so both of its ports are in use.
   prove every i in 0..steps.size {
     if i % 2 == 1 { is_inside_unit(after, change.step(steps[i])) }
   } by {
-    ends_are_in_use(state, steps[i - 1])
-    ends_are_in_use(state, steps[i + 1])
+    ends_are_in_use(state, steps[i - 1])  // the strand that light leaves by
+    ends_are_in_use(state, steps[i + 1])  // the strand that it enters by
     inner_path_is_kept(state, change, after, steps[i])
   }
 }
