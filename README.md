@@ -1,52 +1,31 @@
 # Fiber Equipment Catalog
 
-An HTTP service for a broadband cooperative. Engineers describe each model of equipment by its
-ports and inner paths, and technicians record the installed units and the strands between them. The
-service traces each household's light back to its source, totals the loss and judges it against the
-optics' budget. It lists who a cut would affect, checks whether another model could replace a unit,
-and shows how much loss a new drop can afford.
+This is an HTTP service for a broadband cooperative that builds its fiber network from whatever
+equipment it can get. It traces each household's light back to its source, and totals the loss on
+the way. It also lists who a cut would affect, checks whether another model could replace a unit,
+and shows how much loss a new connection can afford.
 
-## Running it
+It keeps four kinds of record:
+
+- A **model** is a kind of equipment, which an engineer describes by its ports and the inner paths
+  between them. Its role is `source` if it sends light, `passive` if it passes light on, as a
+  splitter does, or `terminal` if that's where light reaches a home.
+- A **unit** is one installed piece of a model.
+- A **strand** is a fiber between two ports. Each of its ends has a kind of connector.
+- A **household** is served by a terminal. It's *lit* if light reaches it from a source, however
+  much is lost on the way, and otherwise it's *dark*.
+
+Every loss is a whole number of hundredths of a decibel, so `"loss_cdb": 350` is 3.50 dB.
+
+## Tracing a household
+
+Build the server and start it. The two `ADMIN_` settings add an admin, and are only needed once.
 
     stet build
     ADMIN_NAME=admin ADMIN_PASSWORD='a long password' tmp/main
 
-It listens on `HOST` and `PORT` (127.0.0.1:8080), and keeps its data in the folder `DATA` (data/).
-The two `ADMIN_` settings add an admin, and are only needed once. To serve other machines, put it
-behind a proxy that does TLS, and set `STET_BEHIND_PROXY=https`.
-
-The log keeps a trail of who changed what. Each write has a line with its caller's id and the id in
-its path. `GET /staff` says whose each id is. An added model, unit, strand or household gets another
-line once it's saved, and so does a removed account:
-
-    trail: caller m066483594407… added household 1001
-    trail: removed account m066483594407… named tech-1
-
-The log never has a password, or a household's name or contact. It keeps a household's id even once
-the household is gone, so use a member number for the id, and not a name. An id of up to 63
-characters is logged whole. One of 64 may be shortened to its first 46 and a hash.
-
-### Replacing an admin
-
-An admin may remove any admin who was added before them. If one has left, or their password is lost
-or stolen:
-
-1. Restart the server with a new `ADMIN_NAME` and `ADMIN_PASSWORD`. That adds the newest admin, whom
-   nobody can remove. A name that someone has now, or that was ever given as `ADMIN_NAME`, changes
-   nothing, not even a password. So someone who lost theirs needs a new name too.
-2. Log in as the new admin, find the old one's `id` in `GET /staff`, and send `DELETE /staff/:id`.
-   They're shut out at once.
-3. Go through the rest of `GET /staff`. The old admin chose the first password of everyone they
-   added, so remove any account that you don't know, and remove and add again any whose password
-   they may know.
-
-If a later admin is on the staff already, they can begin at step 2. Admins who were saved by a
-version that couldn't remove them count as added at the same time, so it takes a new one to remove
-them. Don't go back to such a version once you've added another admin, who couldn't log in there.
-
-## An example
-
-Every loss is a whole number of hundredths of a decibel, so `"loss_cdb": 350` is 3.50 dB.
+In another terminal, log in and record a small network. Its light goes from the office, through a
+splitter on a pole, to Maya Gurung's house.
 
 ```sh
 token=$(curl -s 127.0.0.1:8080/login --json '{"name":"admin","password":"a long password"}' |
@@ -73,17 +52,57 @@ api /strands --json '{"id":"drop-1","loss_cdb":43,
   "a":{"unit":"pole-7","port":"out1","connector":"sc-apc"},
   "b":{"unit":"ont-1","port":"pon","connector":"sc-apc"}}'
 
-api /households/1042/trace                        # lit, with a loss of 43 + 350 + 215 = 608
+api /households/1042/trace
+```
+
+The last reply says that she's `lit`, with a `loss_cdb` of 608. Its `steps` go from her house back
+to the office: 43 along `drop-1`, 350 through the splitter and 215 along `feeder`.
+
+A dark household's trace has no loss, and its `status` says what's wrong at the port in `ends_at`.
+It's `unplugged` if that port has no strand, and `looped` if the way back comes round to it again.
+It's `dead_end` if no inner path leads there, as in a splitter that's the wrong way round.
+
+The examples below go on with this network.
+
+## Checking a cut
+
+Name some strands or units, and you get the households that are lit now and would go dark without
+them. A unit that fails takes all of its strands with it. An unknown id is refused.
+
+```sh
 api /cut-check --json '{"strands":["feeder"]}'    # Maya Gurung
+```
+
+## Replacing a unit
+
+Name the new model, and give the new name of each port whose name changes. The service doesn't
+search for names that would work, so a model that doesn't fit might fit with others.
+
+```sh
 api /units/pole-7/replacement-check --json '{"model":"pigtail","ports":{"in":"tail","out1":"plug"}}'
 ```
+
+This one fits, and would bring her loss down to 283. To make the replacement, send the same body to
+`/units/pole-7/replacement`. A model fits if it has none of these `problems`:
+
+| Problem | What's wrong with the new model |
+|-|-|
+| `different_role` | Its role isn't that of the current one. |
+| `missing_port` | It has no port for one of the unit's strands. |
+| `wrong_connector` | A strand's new port doesn't accept its connector. |
+| `shared_port` | Two strands would be in one port. |
+| `missing_path` | Light couldn't cross it between two ports that hold strands, in a direction that it can today. |
+| `over_budget` | It would put a lit `household` over budget, or further over. |
+
+The reply has the old and new loss of the `paths` in use. If the role, ports and paths fit, it also
+has the old and new loss and margin of the `households` whose light would then start at, cross or
+end at the unit. Budgets are judged only in that case.
 
 ## Budgets
 
 A source or a terminal model may have a `budget_cdb`, which is the most loss that its optics work
-with. A lit household's budget is the smaller of the two, or the only one given, and its margin is
-that less its loss. Below zero it's over budget, though it still traces as `lit`. To go on with the
-example:
+with. A lit household's budget is the smaller of the two, or the only one given, and its *margin* is
+that less its loss. Below zero it's over budget, though it still traces as `lit`.
 
 ```sh
 api /models/olt -X PUT --json '{"role":"source","ports":{"pon":{"accepts":["sc-upc"]}},"budget_cdb":2800}'
@@ -91,19 +110,16 @@ api '/traces?margin_below=2200'    # 1042, with a margin of 2800 - 608 = 2192
 api /units/pole-7/free-ports       # out2, with a loss of 575 and a margin of 2225
 ```
 
-A replacement doesn't fit if it would put a lit household over budget, or further over. In an
-emergency, add `?allow_over_budget=true`. A free port's margin goes by the source's budget alone, so
-allow for a terminal that has a smaller one.
+A free port is one that holds no strand. Its margin goes by the source's budget alone, so allow for
+a terminal that has a smaller one.
 
-A replacement doesn't judge households that are dark at the time. So after a repair, look at
-`/traces?margin_below=0` for any that have come back over budget.
-
-Models that were saved before there were budgets have none. Once you've given one a budget, a
-version from before then won't open the data.
+In an emergency, add `?allow_over_budget=true` to a replacement or its check, which skips just the
+`over_budget` problem. A replacement doesn't judge households that are dark at the time. So after a
+repair, look at `/traces?margin_below=0` for any that have come back over budget.
 
 ## Swapping two ports
 
-If two drops turn out to be the other way round from what's recorded, swap them in one change:
+If two strands turn out to be the other way round from what's recorded, swap them in one change:
 
 ```sh
 api /units/pole-7/swap-ports --json '{"ports":["out1","out2"]}'    # 1042's loss is now 618
@@ -111,10 +127,17 @@ api /units/pole-7/swap-ports --json '{"ports":["out1","out2"]}'    # 1042's loss
 
 Either port may be free. Each end keeps its connector, and each strand its id, loss and note. A swap
 records what's on the pole, so it may leave a household dark or over budget. Sending it again undoes
-it, so use an `idempotency-key` if you may have to retry.
+it, so use an `idempotency-key` header if you may have to retry.
 
 Its refusals come in this order: 400 without exactly two names, 404 for an unknown unit, and then
 422 `unknown_port`, `same_port`, or `wrong_connector` if an end's new port doesn't accept it.
+
+## Editing a model
+
+An edit applies to all of the model's units at once. An inner path is *in use* if both of its ports
+hold a strand on some one unit. An edit gets 409 `path_in_use` if it drops or reverses such a path,
+or makes it one-way. To correct a path that was entered wrongly, add `?remove_paths=true`. That may
+leave households dark.
 
 ## Routes
 
@@ -135,21 +158,11 @@ An engineer may do all that a technician may, and an admin all that an engineer 
 | `GET /traces` | technician | Gives the same for every household, without the steps. `?margin_below=N` keeps those with a margin less than N |
 | `GET /units/:id/free-ports` | technician | Gives the `ports` that hold no strand, each with `port`, `accepts`, and the `loss_cdb` and `margin_cdb` of any light that leaves by it |
 | `POST /cut-check` | technician | `strands`, `units`. It gives the `households` that would go dark |
-| `POST /units/:id/replacement-check` | technician | `model`, and `ports` from old names to new. It gives `fits`, `problems`, the old and new loss of the `paths` in use, and the old and new loss and margin of the `households` whose light would meet the unit. It also takes `?allow_over_budget=true` |
+| `POST /units/:id/replacement-check` | technician | `model`, and `ports` from old names to new. It gives `fits`, `problems`, `paths` and `households`. It also takes `?allow_over_budget=true` |
 | `POST /units/:id/replacement` | technician | The same. If the model fits, the unit takes it and its strands move to the new ports |
 | `GET /healthz` | anyone | |
 
-- A model's `role` is `source`, `passive` or `terminal`.
-- A trace's `status` is `lit`, or says what's at `ends_at`: `unplugged` (no strand), `dead_end`
-  (no inner path leads there, as in a splitter that's the wrong way round) or `looped`.
-- A cut lists up to 100,000 households in one reply, whatever their names and contacts. A larger one
-  isn't refused, but it isn't promised either.
-- A replacement's problems are `different_role`, `missing_port`, `wrong_connector`, `shared_port`
-  and `missing_path`. If it has none of those, it has `over_budget` for each `household` it harms.
 - A PUT takes the whole record without its `id`.
-- A PUT of a model gets 409 `path_in_use` if it drops or reverses an inner path that has a strand in
-  both ports on some unit, or makes such a path one-way. To correct a path that was entered wrongly,
-  add `?remove_paths=true`. That may leave households dark.
 - A list gives `items` and `next`, and takes `?limit=` (up to 200) and `?from=` with the last `next`.
 - A refusal is `{"error": code, "message": …}`.
 - On a route that needs a sign-in, a name that it doesn't take, in the query or the body, gets 400
@@ -162,117 +175,164 @@ An engineer may do all that a technician may, and an admin all that an engineer 
 
 NOTES.md has the finer rules.
 
-## What's proved, and what isn't
+## Running it for a cooperative
 
-These are proved, assuming that the store's library works as documented. The numbers are those of
-the rules in NOTES.md. A household is *lit* if its path reaches a source, however much it loses on
-the way. So one that stays lit may still go over budget.
+The server listens on `HOST` and `PORT` (127.0.0.1:8080), and keeps its data in the folder `DATA`
+(data/). To serve other machines, put it behind a proxy that does TLS, and set
+`STET_BEHIND_PROXY=https`.
 
-- **The records (1, 2, 3, 8, 9).** No change that any route makes can put two strands in one port,
-  or leave a strand in a port that doesn't exist or doesn't accept its connector. So no edit of a
-  model removes a port in use. Nor can one save a model with two ways into a port, change the role
-  of a model that has units, or leave a unit without its model or a household without a terminal.
-- **Valid work is accepted.** A model, unit, strand or household that you add or edit is saved as
-  you gave it, and one that you delete is gone. Such a change is refused just when:
-  - it would break a rule above, or remove a path in use (see the next point);
-  - the id is taken or unknown; or
-  - a model's ports, paths or budget don't suit each other or its role.
+### The log
 
-  This leaves out changing a unit's location, which is only tested.
-- **Paths in use (10).** Without `remove_paths`, an edit of a model is refused if light could no
-  longer cross a path in use in each direction that it can today. So it leaves every lit household
-  lit. An edit that's refused changes nothing.
-- **Traces (4).** A trace is an unbroken chain of recorded strands and inner paths, with their
-  recorded losses, from the household's unit. It's `lit` just when a path brings the household light
-  from a source. It's then that path, and its loss is the exact sum. A dark trace has no loss, and
-  the reason that it gives is true of the port where it stops.
-- **Budgets.** A lit household's budget is the smaller of its source's and its terminal's, or the
-  only one given. Its margin is that less its loss. A dark household has neither.
-- **Cuts (5).** A household is listed just when it traces as `lit` today, and wouldn't once the
-  cut's strands, and those of its units, were gone. A cut that names something is refused just when
-  one of its ids is unknown.
-- **When a model fits (12).** The check says that a model fits just when it:
-  - has the same role;
-  - gives every strand in the unit a port of its own that accepts it;
-  - keeps every inner path between two ports in use; and
-  - puts no lit household over budget or further over, unless you say `allow_over_budget`.
+The log keeps a trail of who changed what. Each write has a line with its caller's id and the id in
+its path. `GET /staff` says whose each id is. An added model, unit, strand or household gets another
+line once it's saved, and so does a removed account:
 
-  It goes by the port names that you give, so a model that doesn't fit might with other names.
-- **Replacements (6).** A replacement is made just when the model fits, and changes only the unit's
-  model and its strands' ports. The check lists just the paths in use that both models have, with
-  their true old and new losses. Every lit household stays lit, along the same strands, and its loss
-  changes by just what was listed for the paths that it takes.
-- **A replacement's households (13).** If the role, ports and paths fit, the check lists just the
-  households whose light would then start at, cross or end at the unit. Otherwise it lists none.
-  Their old and new losses and margins are what their traces show before and after, and no other
-  household's loss or margin changes.
-- **Free ports (14).** A unit's list has just its ports that hold no strand. Each has the true loss
-  of the light that leaves by it, and its margin by the source's budget alone, or neither if it's
-  dark. Join a terminal straight to a lit one, and its households have exactly that loss plus the
-  new strand's, as long as nothing was edited or deleted meanwhile.
-- **Swapping ports (15, 16).** A swap is made just when it names two different ports of a known
-  unit, and each end's new port accepts it. An end that was in either port is then in the other, and
-  nothing else in any model, unit, strand or household changes. One that's refused changes nothing.
-  Swapping the same ports straight afterward, in either order, is accepted and puts every record back.
-- **Strangers (part of 7).** Every route but `POST /login` and `GET /healthz` needs a sign-in.
+    trail: caller m066483594407… added household 1001
+    trail: removed account m066483594407… named tech-1
 
-Where the proofs stop:
-- The proofs about accepted work, paths in use, traces, cuts, replacements, free ports and swaps are
-  of the functions that the handlers call. Reading the request and writing the reply are only tested.
-- They cover the calls that return. That a trace or a cut always finishes, without a panic, is only
-  tested.
-- They rely on the records being as the first point says. That's proved of a new server and of every
-  change, but nothing checks the saved data again at startup.
-- A valid request may still be refused, if it's over a limit on size (see NOTES.md), if it takes too
-  long or needs too much memory (see the figures below), or if the disk is full.
+The log never has a password, or a household's name or contact. It keeps a household's id even once
+the household is gone, so use a member number for the id, and not a name. An id of up to 63
+characters is logged whole. One of 64 may be shortened to its first 46 and a hash.
 
-This is checked on every change, and isn't proved: only an engineer or an admin changes a model.
-The rules about the records are checked on every change too, as well as being proved.
+### Replacing an admin
 
-These are only tested:
-- That a dark trace begins at the terminal's real port.
-- That a cut or a replacement lists each household once and in order. That a replacement lists each
-  path once for each direction, so a two-way path twice, and which `problems` it gives.
-- That a cut's reply has the whole of its list, with 100,000 households of any size.
-- Which households `margin_below` lists, and its pages. The order of free ports, and their `accepts`.
-- That a cut along a trunk costs about one pass over it, however many units or strands it names, and
-  that judging a replacement's households costs a few.
-- That a change other than a replacement or a swap leaves other records alone.
-- Which refusal an edit of a model gets, and which path and unit its message names.
-- Which refusal a swap gets.
-- That a write isn't done again when it's retried with its `idempotency-key` within 30 days (17).
-  That leaves out `/login`, `/logout` and `/password`, which ignore the key.
-- That a wrong name in a query is refused, and changes nothing (18).
-- What the log has, and what it never has (19).
-- Which admin may remove which, that a removed one is shut out, and that the last one stays (11).
-  Just the choice of a new admin's rank is proved: it's above that of all the staff who are listed.
-- Signing in, which job may call each route, and that outsiders can't tell that a household exists.
-- That acknowledged work survives a crash or a power loss, and that simultaneous work is safe.
+An admin may remove any admin who was added before them. If one has left, or their password is lost
+or stolen:
 
-In case a claim says the wrong thing, the service is also compared with a slow, plain network. The
-random work adds, edits and deletes every kind of record, swaps ports, draws flawed models, and
-compares the refusals, the rows, the traces, the cuts, the free ports, and a replacement's losses and
-margins. Random restarts and removals compare the admins with a plain list.
+1. Restart the server with a new `ADMIN_NAME` and `ADMIN_PASSWORD`. That adds the newest admin, whom
+   nobody can remove. A name that someone has now, or that was ever given as `ADMIN_NAME`, changes
+   nothing, not even a password. So someone who lost theirs needs a new name too.
+2. Log in as the new admin, find the old one's `id` in `GET /staff`, and send `DELETE /staff/:id`.
+   They're shut out at once.
+3. Go through the rest of `GET /staff`. The old admin chose the first password of everyone they
+   added, so remove any account that you don't know, and remove and add again any whose password
+   they may know.
 
-With 100,000 households on four cores, it used 90 MB. A trace took under a millisecond, a cut of
-the whole network 0.5 s, and an edit of the model that every household used 0.4 s. On a trunk of
-288 fibers, a cut that named all 500 of its closures took 1 s.
+If a later admin is on the staff already, they can begin at step 2.
 
-With 100,000 households that had the longest names and contacts in Devanagari, it used 420 MB. A cut
-of them all came to 365 MB, and took about 0.5 s and 10 MB more memory. Until a cut's list has been
-read, the old version of any record that's changed stays in memory too.
+### Data from older versions
 
-With 100,000 households that had the longest ids, behind 2,047-way splitters and trunks of 500 units,
-it used about 200 MB. A check or a replacement with 20,000 of them behind the unit took about 0.5 s.
-Other writes wait for a replacement, and it's refused with `over_cpu` after 5 s. A page of
-`margin_below` that had to pass over every household took about 1 s.
+- Models that were saved before there were budgets have none. Once you've given one a budget, a
+  version from before then won't open the data.
+- Admins who were saved by a version that couldn't remove them count as added at the same time, so
+  it takes a new one to remove them. Don't go back to such a version once you've added another
+  admin, who couldn't log in there.
+
+### Size and speed
+
+A cut lists up to 100,000 households in one reply, whatever their names and contacts. A larger one
+isn't refused, but it isn't promised either. Until its list has been read, the old version of any
+record that's changed stays in memory too.
+
+A replacement is refused with `over_cpu` after 5 s, and other writes wait for it.
 
 An edit of a model checks all of its units and their strands, and is refused with `over_cpu` if that
 takes over a second. That happened with 600,000 units of one model, and with 230,400 strands between
-units that had the longest names. An edit that drops a free path, without `remove_paths`, goes over
-the units once more, and takes about 40% longer.
+units that had the longest names. An edit that drops a path that isn't in use, without
+`remove_paths`, takes about 40% longer.
 
-`stet test --scripts` leaves out the slowest check, which is of the largest possible cut:
+These were measured on four cores:
+
+| Network | Memory | Request | Time |
+|-|-|-|-|
+| 100,000 households | 90 MB | A trace | under 1 ms |
+| | | A cut of the whole network | 0.5 s |
+| | | An edit of the model that every household uses | 0.4 s |
+| 100,000 with the longest names and contacts in Devanagari | 420 MB | A cut of them all, which sends 365 MB and takes 10 MB more memory | 0.5 s |
+| 100,000 with the longest ids, behind 2,047-way splitters and chains of 500 units | 200 MB | A replacement or its check, with 20,000 households behind the unit | 0.5 s |
+| | | A page of `margin_below` that passes over every household | 1 s |
+| A cable of 288 fibers through 500 units | | A cut that names all of those units | 1 s |
+
+## What's proved
+
+The compiler proves these for every possible network, assuming that the library that stores the data
+works as documented.
+
+- **The records stay consistent.** No route can put two strands in one port, or leave a strand in a
+  port that doesn't exist or doesn't accept its connector. So no edit of a model removes a port in
+  use. Nor can a route save a model with two ways into a port, change the role of a model that has
+  units, or leave a unit without its model or a household without a terminal.
+- **Valid work is accepted.** A model, unit, strand or household that you add or edit is saved as
+  you gave it, and one that you delete is gone. Such a change is refused just when it would make the
+  records inconsistent or remove a path in use, its id is taken or unknown, or a model's ports,
+  paths or budget don't suit each other or its role. Changing a unit's location is only tested.
+- **An edit of a model leaves every lit household lit,** unless you say `remove_paths`. Without
+  that, it's refused if light could no longer cross a path in use in each direction that it can
+  today. An edit that's refused changes nothing.
+- **A trace is true.** It's an unbroken chain of recorded strands and inner paths, with their
+  recorded losses, from the household's unit. It's `lit` just when a path brings the household light
+  from a source. It's then that path, its loss is the exact sum, and its budget and margin are as
+  described above. A dark trace has none of the three, and its reason is true of the port where it
+  stops.
+- **A cut lists the right households.** One is listed just when it traces as `lit` today, and
+  wouldn't once the cut's strands, and those of its units, were gone. A cut that names something is
+  refused just when one of its ids is unknown.
+- **A check says that a model fits just when it does.** That is, with the port names that you give,
+  it has the same role, gives every strand a port of its own that accepts it, and keeps every path
+  that's in use on the unit. It also puts no lit household over budget or further over, unless you
+  say `allow_over_budget`.
+- **A replacement leaves every lit household lit.** It's made just when the model fits, and changes
+  only the unit's model and its strands' ports. Light takes the same strands as before, and its loss
+  changes by just what the check listed for the paths that it takes. The check lists just the paths
+  in use that both models have, with their true losses.
+- **A check foretells each household's trace.** If the role, ports and paths fit, it lists just the
+  households whose light would then start at, cross or end at the unit, and otherwise it lists none.
+  Their old and new losses and margins are what their traces show before and after, and no other
+  household's loss or margin changes.
+- **A free port's loss is true.** A unit's list has just its ports that hold no strand. Each has the
+  loss and margin of the light that leaves by it, or neither if there's none. Join a terminal
+  straight to one that has light, and its households have exactly that loss plus the new strand's,
+  as long as nothing was edited or deleted meanwhile.
+- **A swap changes only its two ports.** It's made just when it names two different ports of a known
+  unit, and each end's new port accepts it. An end that was in either port is then in the other, and
+  nothing else in any record changes. One that's refused changes nothing. Swapping the same ports
+  straight afterward, in either order, is accepted and puts every record back.
+- **Strangers are kept out.** Every route but `POST /login` and `GET /healthz` needs a sign-in.
+
+The proofs have these limits:
+
+- All but the first and the last are about the functions that the routes call. Reading the request
+  and writing the reply are only tested.
+- They cover the calls that return. That a trace or a cut always finishes, without a panic, is only
+  tested.
+- They rely on the records being consistent. That's proved of a new server and of every change, and
+  each change is also checked as it's made. But nothing checks the saved data again at startup.
+- A valid request may still be refused if it's over a limit on size (see NOTES.md), if it takes too
+  long or needs too much memory, or if the disk is full.
+
+That only an engineer or an admin changes a model is checked on every change, and isn't proved.
+
+## What's only tested
+
+- A dark trace begins at the terminal's real port.
+- A cut or a replacement lists each household once and in order, and a cut's reply has the whole of
+  its list, with 100,000 households of any size.
+- A replacement gives the right `problems`, and lists each path once for each direction, so a
+  two-way path twice.
+- `margin_below` lists the right households, in full pages. Free ports come in order, each with
+  what it `accepts`.
+- A cut along a long cable costs about one pass over it, however many units or strands it names, and
+  judging a replacement's households costs a few.
+- A change other than a replacement or a swap leaves other records alone.
+- An edit of a model or a swap gets the right refusal, and an edit's names the right path and unit.
+- A write isn't done again when it's retried with its `idempotency-key` within 30 days. That leaves
+  out `/login`, `/logout` and `/password`, which ignore the key.
+- A wrong name in a query is refused, and changes nothing.
+- The log has its trail, and never a password or a household's name or contact.
+- An admin removes only earlier ones, a removed one is shut out, and the last one stays. Of this,
+  it's proved only that a new admin gets a higher rank than all of the staff who are listed.
+- Staff can sign in, each route admits just the right jobs, and outsiders can't tell that a
+  household exists.
+- Acknowledged work survives a crash or a power loss, and simultaneous work is safe.
+
+In case a proof is of the wrong thing, the tests also do random work on both the service and a slow,
+plain network. They add, edit and delete every kind of record, replace units, swap ports and draw
+flawed models. Then they compare the refusals, the records, the traces, the cuts, the free ports,
+and a replacement's losses and margins. Random restarts and removals compare the admins with a plain
+list.
+
+`stet prove` runs the proofs, and `stet test --scripts` runs the tests. That leaves out the slowest,
+which is of the largest possible cut:
 
     stet build
     PROGRAM=tmp/main DATA=$(mktemp -d) PORT=8081 URL=http://127.0.0.1:8081 stet run slow/widest_cut.stet
